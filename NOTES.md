@@ -1,0 +1,22 @@
+# Notes
+
+## Open questions about the spec
+- **Does a press stand if the member steps out before voting closes?** It does here, since the spec
+  counts "the last button pressed before voting closed". That member also counts as present.
+- **Does a correction change a result?** Not here. The console's roll call is printed as it was
+  recorded. The corrections follow it, with the count and the result that they would give.
+- **How far does a conflict of interest reach?** Here it covers the question that it names and every
+  amendment below it, from when it's declared. It doesn't undo a vote that has already closed.
+- **What stands if a vote is opened again, but never closed?** Here the earlier vote does.
+- **Does the chair have a casting vote?** Not here, since each member counts at most once.
+
+## Rules that must always hold
+1. Each member counts at most once on a question, by the last button that they pressed before voting
+   closed, wherever they sat.
+2. A press from a seat with no identified member is never credited to anyone.
+3. A member who has declared a conflict of interest isn't counted on that question or its amendments.
+4. When a vote is taken again, only the last one that closed decides, and no press carries over.
+5. Majorities are exact. Nothing carries by rounding, without a quorum, or with nobody in favor.
+6. A correction is a separate record that says who made it, when and why. It never changes the
+   console's file or an earlier correction.
+7. A damaged or unfinished file is never passed off as the whole meeting.
