@@ -1,0 +1,71 @@
+// The council's members, and its rules for attendance and majorities, as the clerk writes them.
+import json { Json }
+import unicode
+import ./console { Card }
+import ./threshold { Threshold }
+
+// Text that can be printed as it is.
+pub type Line = Text where is_line(it), "must be one line of text, and not blank"
+
+fn is_line(text: Str) -> Bool {
+  text.chars.any(c => not c.is_space()) and text.chars.all(c => not c.is_unsafe_to_print())
+}
+
+// A member may have several cards, such as a spare.
+pub data Member { name: Line, cards: List<Card> }
+
+// A member's place in the rules' list.
+pub type MemberIndex = Size
+
+// The quorum is a share of all the members. `counts_recused` says whether one who has declared a
+// conflict, but is still seated, helps to make it up.
+pub data Quorum { needs: Threshold, counts_recused: Bool }
+
+// What a majority is a share of.
+pub table Base     | words: Str {
+  votes_cast       | "votes cast"
+  present          | "members present and not recused"
+  eligible_members | "members not recused"
+  all_members      | "members"
+}
+
+pub data Majority { needs: Threshold, of: Base }
+
+pub data Rules {
+  council: Line,
+  members: List<Member>,
+  quorum: Quorum,
+  majorities: Map<Text, Majority>,  // by the kind of question
+}
+
+Rules is Json
+
+pub data InvalidRules { reason: Text }
+
+pub fn parse(file: [u8]) -> Rules {
+  rules = json.decode_strict<Rules>(file) catch e { fail InvalidRules { reason: "{e}" } }
+  check_members(rules.members)
+  rules
+}
+
+fn check_members(members: [Member]) {
+  if members.is_empty() { fail InvalidRules { reason: "the council has no members" } }
+
+  var names = Set<Text>(), cards = Set<Card>()
+  for member in members {
+    if not names.add(unicode.name_key(member.name)) {
+      fail InvalidRules { reason: "two members are named {member.name}" }
+    }
+
+    for card in member.cards {
+      if not cards.add(card) { fail InvalidRules { reason: "card {card} is listed twice" } }
+    }
+  }
+}
+
+pub fn holder(members: [Member], card: Card) -> MemberIndex? {
+  claim if result is some(index) { index < members.size and members[index].cards.has(card) }
+  claim (result is none) == members.all(member => not member.cards.has(card))
+
+  members.find_where(member => member.cards.has(card))
+}
