@@ -1,6 +1,14 @@
 // Helpers that the tests share: short ways to write events, and a console that records them.
 import crc
 import ./console { Button, Card, Event, Question, QuestionNumber, Record, Seat }
+import ./rules { Rules }
+
+// Its seven members hold the cards 101 to 107, and the first also holds 201.
+pub const example_rules: [u8] = embed "../examples/rules.json"
+
+pub fn council() -> Rules {
+  rules.parse(example_rules) catch _ { panic("the example is valid") }
+}
 
 pub fn sit(seat: u16, card: u32) -> Event { :card_inserted(Seat(seat), Card(card)) }
 pub fn leave(seat: u16) -> Event { :card_removed(Seat(seat)) }

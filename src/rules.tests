@@ -1,13 +1,13 @@
-const example: [u8] = embed "../examples/rules.json"
+import ./fixtures { example_rules }
 
 // Returns why the example is refused once it's been edited.
 fn refusal_after(from: Str, to: Str) -> Text {
-  _ = parse(example.replace(from, to)) catch e { return e.reason }
+  _ = parse(example_rules.replace(from, to)) catch e { return e.reason }
   "accepted"
 }
 
 test "the example's members and majorities are read" {
-  rules = parse(example)
+  rules = parse(example_rules)
   expect holder(rules.members, Card(each(101, 201))) == 0
   expect holder(rules.members, Card(107)) == 6
   expect holder(rules.members, Card(108)) is none

@@ -1,0 +1,49 @@
+// Follows who is in which seat, and what each member has pressed since voting last opened.
+import ./console { Button, Event, Seat }
+import ./rules { Member, MemberIndex, holder }
+import ./tally { Position, RollCall }
+
+// A seat that's empty, or holds a card that nobody owns, isn't in `seats`. Presses are kept by
+// member and not by seat, so they go with a member who moves.
+pub type Chamber {
+  seats: Map<Seat, MemberIndex> = Map(),
+  presses: Map<MemberIndex, Button> = Map(),
+}
+
+pub fn Chamber.new() -> Chamber { Chamber {} }
+
+pub fn Chamber.occupant(self, seat: Seat) -> MemberIndex? { @seats.get(seat) }
+
+pub fn Chamber.apply(edit self, event: Event, members: [Member]) {
+  match event {
+    :card_inserted(seat, card) => if holder(members, card) is some(member) {
+      // A card that the member left behind in another seat no longer speaks for them.
+      @seats.retain((_, seated) => seated != member)
+      @seats[seat] = member
+    } else {
+      _ = @seats.swap_remove(seat)
+    }
+    :card_removed(seat) => _ = @seats.swap_remove(seat)
+    :pressed(seat, button) => if @occupant(seat) is some(member) { @presses[member] = button }
+    :opened(_) => @presses.clear()
+    :moved(_) | :conflict_declared(_, _) | :closed(_) | :abandoned(_) | :adjourned => {}
+  }
+}
+
+pub fn Chamber.roll_call(self, member_count: Size, recused: Set<MemberIndex>) -> RollCall {
+  seated = Set.of(@seats.values())
+  List.filled_by(
+    member_count,
+    member => position(recused.has(member), @presses.get(member), seated.has(member)),
+  )
+}
+
+table position(is_recused: Bool, press: Button?, is_seated: Bool) -> Position {
+  true  | _              | true  => :recused
+  true  | _              | false => :recused_absent
+  false | some(:yes)     | _     => :yes
+  false | some(:no)      | _     => :no
+  false | some(:abstain) | _     => :abstain
+  false | none           | true  => :not_voting
+  false | none           | false => :absent
+}
