@@ -20,3 +20,12 @@
 6. A correction is a separate record that says who made it, when and why. It never changes the
    console's file or an earlier correction.
 7. A damaged or unfinished file is never passed off as the whole meeting.
+
+## Other rules
+- The order of the records says what came first. Their times are only printed.
+- A member is in one seat at a time. Once they insert a card elsewhere, a card left in their old seat
+  identifies nobody until it's inserted again.
+- A card that's inserted in an occupied seat replaces the occupant, even if nobody holds that card.
+- Records that contradict each other, such as a vote that closes without opening, are refused. So is
+  a question whose kind isn't in the rules.
+- No two members have the same name, whatever its case, or the same card.

@@ -1,0 +1,95 @@
+// Replays the console's records, to find each vote and its roll call.
+import ./agenda { Agenda }
+import ./chamber { Chamber }
+import ./console { Event, QuestionNumber, Record }
+import ./rules { Rules }
+import ./tally { RollCall }
+
+pub type Ending = closed(RollCall) | abandoned | left_open
+
+// `at` is the index of the record that ended the vote, or else of the last record.
+pub data Vote { question: QuestionNumber, at: Size, time: Moment, ending: Ending }
+
+pub data Meeting { began: Moment?, agenda: Agenda, votes: List<Vote> }
+
+// Something that the records can't mean. To go on would be to guess at who voted on what.
+pub type Problem =
+  | moved_twice(QuestionNumber)
+  | not_moved(QuestionNumber)
+  | still_open(QuestionNumber)
+  | not_open(QuestionNumber)
+  | unknown_kind(Text)
+
+pub data BadRecord { record_number: Int, problem: Problem }
+
+pub BadRecord is Shown {
+  fn text(self) -> Text {
+    "record {@record_number}: " + match @problem {
+      :moved_twice(number) => "question {number} was already moved"
+      :not_moved(number) => "question {number} hasn't been moved"
+      :still_open(number) => "voting on question {number} is still open"
+      :not_open(number) => "voting on question {number} isn't open"
+      :unknown_kind(kind) => "the rules have no majority for questions of the kind \"{kind}\""
+    }
+  }
+}
+
+pub fn reconstruct(records: [Record], council: Rules) -> Meeting {
+  var room = Chamber(), business = Agenda(), votes = List<Vote>()
+  var open: QuestionNumber? = none
+  for at, record in records {
+    if problem_with(record.event, business, open, council) is some(problem) {
+      fail BadRecord { record_number: at + 1, problem }
+    }
+
+    match record.event {
+      :opened(question) => open = question
+      :closed(question) => {
+        roll_call = room.roll_call(council.members.size, business.recused_from(question))
+        votes.push(Vote { question, at, time: record.time, ending: :closed(roll_call) })
+        open = none
+      }
+      :abandoned(question) => {
+        votes.push(Vote { question, at, time: record.time, ending: :abandoned })
+        open = none
+      }
+      else => {}
+    }
+
+    room.apply(record.event, council.members)
+    business.apply(record.event, council.members)
+  }
+
+  if open is some(question) {
+    at = records.size - 1
+    votes.push(Vote { question, at, time: records[at].time, ending: :left_open })
+  }
+
+  Meeting { began: records.first()?.time, agenda: business, votes }
+}
+
+fn problem_with(event: Event, business: Agenda, open: QuestionNumber?, council: Rules) -> Problem? {
+  match event {
+    :moved(question) => {
+      if business.question(question.number) is not none { return :moved_twice(question.number) }
+      if question.amends is some(amended) and business.question(amended) is none {
+        return :not_moved(amended)
+      }
+
+      if not council.majorities.has(question.kind) { return :unknown_kind(question.kind) }
+    }
+    :opened(number) => {
+      if open is some(other) { return :still_open(other) }
+      if business.question(number) is none { return :not_moved(number) }
+    }
+    :closed(number) | :abandoned(number) => if open != number { return :not_open(number) }
+    else => {}
+  }
+
+  none
+}
+
+// Returns the vote that decides a question, which is the last one on it that closed.
+pub fn Meeting.deciding_vote(self, question: QuestionNumber) -> read Vote? {
+  @votes.last_where(vote => vote.question == question and vote.ending is :closed(_))
+}
