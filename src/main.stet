@@ -4,10 +4,18 @@ import io
 import system
 import ./console
 import ./listing
+import ./meeting { Meeting }
+import ./report
+import ./rules { Rules }
 
 // Turns a council chamber's button records into named roll calls.
 type Command =
-  | records(meeting: cli.File)  // list the console's records, just as they are
+  | report(meeting: cli.File, ReportOptions)  // print the roll calls
+  | records(meeting: cli.File)                // list the console's records, just as they are
+
+data ReportOptions {
+  rules: cli.File,  // the council's members, quorum and majorities
+}
 
 Command is cli.Cli
 
@@ -33,6 +41,17 @@ fn decode_meeting(file: cli.File, contents: [u8]) -> console.Recording {
   console.decode(contents) catch _ { fail refusal(file, "this isn't a voting console's file") }
 }
 
+fn read_rules(file: cli.File) -> Rules {
+  contents = read_input(file)
+  rules.parse(contents) catch e { fail refusal(file, e.reason) }
+}
+
+fn read_meeting(file: cli.File, council: Rules) -> Meeting {
+  recording = decode_meeting(file, read_input(file))
+  if recording.damage is some(damage) { fail refusal(file, "{damage}") }
+  meeting.reconstruct(recording.records, council) catch e { fail refusal(file, "{e}") }
+}
+
 fn print(fill: fn(fn([u8]) fails io.Error) fails io.Error) {
   io.with_stdout(fill) catch e {
     fail Failure { exit: :unwritable, message: "the output is incomplete: {e.unquoted()}" }
@@ -45,8 +64,18 @@ fn list_records(file: cli.File) {
   if recording.damage is some(damage) { fail refusal(file, "{damage}") }
 }
 
+fn print_report(file: cli.File, options: ReportOptions) {
+  council = read_rules(options.rules)
+  held = read_meeting(file, council)
+  print(add => {
+    add(report.heading(held, council))
+    for question in held.agenda.questions { add(report.question_section(question, held, council)) }
+  })
+}
+
 fn run(command: Command) {
   match command {
+    :report(file, options) => print_report(file, options)
     :records(file) => list_records(file)
   }
 }

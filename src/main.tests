@@ -1,12 +1,18 @@
 // These tests run the real main on a simulated machine.
 import server/scenarios { CommandResult, run_command, write_file }
-import ./fixtures { console_file, motion }
+import ./fixtures { abandon, close, console_file, example_rules, motion, open, press, sit }
 
 const example_meeting: [u8] = embed "../examples/meeting.cvf"
 const example_records: [u8] = embed "../examples/records.txt"
+const example_report: [u8] = embed "../examples/report.txt"
 
 fn with_tool(scene: fn()) {
-  scenarios.run(main, autostart: false, files: [("meeting", example_meeting)], scene)
+  scenarios.run(
+    main,
+    autostart: false,
+    files: [("meeting", example_meeting), ("rules", example_rules)],
+    scene,
+  )
 }
 
 fn failed(exit_code: u8, message: Str) -> CommandResult {
@@ -44,5 +50,62 @@ test "a title can't add lines or escapes to the output" with scenarios {
   with_tool(() => {
     write_file("odd", console_file([motion(1, "a\n\u{1b}b"), :adjourned]))
     expect run_command("records odd").stdout.contains(": a\u{fffd}\u{fffd}b\n")
+    expect run_command("report odd --rules rules").stdout.contains(": a\u{fffd}\u{fffd}b\n")
+  })
+}
+
+test "report prints the example's roll calls" with scenarios {
+  with_tool(() => {
+    expect run_command("report meeting --rules rules") == printed(example_report)
+  })
+}
+
+test "report says why a question wasn't decided" with scenarios {
+  with_tool(() => {
+    write_file("meeting", console_file([motion(1), open(1), abandon(1), open(1), :adjourned]))
+    expect run_command("report meeting --rules rules") == printed("""
+      Eastmere Town Council, meeting of 2027-01-05
+
+      Question 1: A motion
+        Motion (ordinary), needing more than 1/2 of the votes cast
+
+        Vote 1, abandoned at 19:00:20
+
+        Vote 2, still open when the records end at 19:00:40
+
+        Result: NOT DECIDED, as no vote was completed
+
+      """)
+
+    write_file("meeting", console_file([
+      sit(1, 101),
+      motion(1),
+      open(1),
+      press(1, :yes),
+      close(1),
+      :adjourned,
+    ]))
+    expect run_command("report meeting --rules rules").stdout.ends_with("""
+          Count: 1 yes, 0 no, 0 abstain, 6 absent
+          Quorum: 1 of 7, with 4 needed
+          Majority: 1 of 1, with 1 needed
+
+        Result: NOT DECIDED, as there was no quorum
+
+      """)
+  })
+}
+
+test "report prints nothing for a damaged meeting, an impossible one or bad rules" with scenarios {
+  with_tool(() => {
+    write_file("torn", example_meeting[..30])
+    write_file("odd", console_file([close(1), :adjourned]))
+    write_file("twice", example_rules.replace("102", "101"))
+    expect run_command("report torn --rules rules")
+      == failed(1, "torn: record 2, at byte 21: the file ends inside this record")
+    expect run_command("report odd --rules rules")
+      == failed(1, "odd: record 1: voting on question 1 isn't open")
+    expect run_command("report meeting --rules twice")
+      == failed(1, "twice: card 101 is listed twice")
   })
 }

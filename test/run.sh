@@ -23,6 +23,9 @@ examples=$(dirname "$0")/../examples
 expect_exit 0 "$PROGRAM" records "$examples/meeting.cvf"
 diff "$examples/records.txt" out
 
+expect_exit 0 "$PROGRAM" report "$examples/meeting.cvf" --rules "$examples/rules.json"
+diff "$examples/report.txt" out
+
 expect_exit 2 "$PROGRAM" records missing
 expect_text err 'no such file or folder'
 

@@ -1,0 +1,78 @@
+// Writes out a meeting's roll calls.
+import printf
+import time
+import unicode
+import ./console { Question }
+import ./listing { clock_time }
+import ./meeting { Meeting }
+import ./rules { Majority, Rules }
+import ./tally { Outcome, Position }
+
+pub fn heading(held: Meeting, council: Rules) -> Text {
+  began = held.began else return "{council.council}\n"
+  "{council.council}, meeting of {time.date(began)}\n"
+}
+
+// Shows every vote on a question, and then the result that stands.
+pub fn question_section(question: Question, held: Meeting, council: Rules) -> Text {
+  majority = majority_for(question, council)
+  form = if question.amends is some(amended) { "Amendment to question {amended}" } else { "Motion" }
+  var text = "\nQuestion {question.number}: {printf.replace_control_chars(question.title)}\n"
+  text.add("  {form} ({printf.replace_control_chars(question.kind)}), ")
+  text.add("needing {majority.needs} of the {majority.of.words}\n")
+
+  deciding_record = held.deciding_vote(question.number)?.at
+  var verdict: Str = "NOT DECIDED, as no vote was completed"
+  for index, vote in held.votes.filter(each => each.question == question.number) {
+    text.add("\n  Vote {index + 1}, ")
+    match vote.ending {
+      :abandoned => text.add("abandoned at {clock_time(vote.time)}\n")
+      :left_open => text.add("still open when the records end at {clock_time(vote.time)}\n")
+      :closed(roll_call) => {
+        stands = deciding_record == vote.at
+        text.add("closed at {clock_time(vote.time)}")
+        text.add(if stands { "\n" } else { ", REPLACED by a later vote\n" })
+        text.add(names(roll_call, council) + counts(roll_call, question, council))
+        if stands { verdict = verdict_of(roll_call, question, council) }
+      }
+    }
+  }
+
+  text + "\n  Result: {verdict}\n"
+}
+
+fn majority_for(question: Question, council: Rules) -> Majority {
+  council.majorities.get(question.kind) else panic("a meeting only has the kinds in its rules")
+}
+
+fn names(roll_call: [Position], council: Rules) -> Text {
+  var rows = List<List<Text>>()
+  for member, position in roll_call {
+    rows.push(["    {council.members[member].name}", position.words])
+  }
+
+  unicode.format_table(rows, [])
+}
+
+fn counts(roll_call: [Position], question: Question, council: Rules) -> Text {
+  totals = Position.all.filter_map(position => {
+    count = roll_call.count(each => each == position)
+    if count > 0 or position.button is not none { "{count} {position.words}" } else { none }
+  })
+
+  decision = tally.decide(roll_call, council.quorum, majority_for(question, council))
+  (quorum, majority) = (decision.quorum, decision.majority)
+  "    Count: {totals.join(", ")}\n"
+    + "    Quorum: {quorum.reached} of {quorum.of}, with {quorum.needed} needed\n"
+    + "    Majority: {majority.reached} of {majority.of}, with {majority.needed} needed\n"
+}
+
+fn verdict_of(roll_call: [Position], question: Question, council: Rules) -> Str {
+  outcome_words(tally.decide(roll_call, council.quorum, majority_for(question, council)).outcome)
+}
+
+table outcome_words(outcome: Outcome) -> Str {
+  :carried   => "CARRIED"
+  :lost      => "LOST"
+  :no_quorum => "NOT DECIDED, as there was no quorum"
+}
