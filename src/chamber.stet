@@ -14,6 +14,8 @@ pub fn Chamber.new() -> Chamber { Chamber {} }
 
 pub fn Chamber.occupant(self, seat: Seat) -> MemberIndex? { @seats.get(seat) }
 
+pub fn Chamber.has_pressed(self, member: MemberIndex) -> Bool { @presses.has(member) }
+
 pub fn Chamber.apply(edit self, event: Event, members: [Member]) {
   match event {
     :card_inserted(seat, card) => if holder(members, card) is some(member) {

@@ -70,6 +70,7 @@ fn print_report(file: cli.File, options: ReportOptions) {
   print(add => {
     add(report.heading(held, council))
     for question in held.agenda.questions { add(report.question_section(question, held, council)) }
+    add(report.notes_section(held, council))
   })
 }
 

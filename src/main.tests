@@ -1,6 +1,6 @@
 // These tests run the real main on a simulated machine.
 import server/scenarios { CommandResult, run_command, write_file }
-import ./fixtures { abandon, close, console_file, example_rules, motion, open, press, sit }
+import ./fixtures { abandon, close, console_file, declare, example_rules, motion, open, press, sit }
 
 const example_meeting: [u8] = embed "../examples/meeting.cvf"
 const example_records: [u8] = embed "../examples/records.txt"
@@ -107,5 +107,34 @@ test "report prints nothing for a damaged meeting, an impossible one or bad rule
       == failed(1, "odd: record 1: voting on question 1 isn't open")
     expect run_command("report meeting --rules twice")
       == failed(1, "twice: card 101 is listed twice")
+  })
+}
+
+test "report notes what it couldn't count, and a conflict that came too late" with scenarios {
+  with_tool(() => {
+    write_file("meeting", console_file([
+      sit(1, 999),
+      motion(1),
+      open(1),
+      press(1, :yes),
+      close(1),
+      press(1, :no),
+      declare(999, 1),
+      declare(103, 1),
+      :adjourned,
+    ]))
+    expect run_command("report meeting --rules rules").stdout.ends_with("""
+          Carmen Ruiz declared a conflict only after this vote closed
+
+        Result: NOT DECIDED, as there was no quorum
+
+      Notes
+        19:00:00  Card 999 in seat 1 belongs to no member (record 1)
+        19:00:30  Not counted: yes on question 1 from seat 1, with no identified member (record 4)
+        19:00:50  Not counted: no from seat 1, with no vote open (record 6)
+        19:01:00  Not applied: a conflict on question 1 for card 999, which belongs to no member (record 7)
+        19:01:10  Carmen Ruiz declared a conflict on question 1 (record 8)
+
+      """)
   })
 }

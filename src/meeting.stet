@@ -2,6 +2,7 @@
 import ./agenda { Agenda }
 import ./chamber { Chamber }
 import ./console { Event, QuestionNumber, Record }
+import ./remarks { Remark }
 import ./rules { Rules }
 import ./tally { RollCall }
 
@@ -10,7 +11,9 @@ pub type Ending = closed(RollCall) | abandoned | left_open
 // `at` is the index of the record that ended the vote, or else of the last record.
 pub data Vote { question: QuestionNumber, at: Size, time: Moment, ending: Ending }
 
-pub data Meeting { began: Moment?, agenda: Agenda, votes: List<Vote> }
+pub data Note { record_number: Int, time: Moment, remark: Remark }
+
+pub data Meeting { began: Moment?, agenda: Agenda, votes: List<Vote>, notes: List<Note> }
 
 // Something that the records can't mean. To go on would be to guess at who voted on what.
 pub type Problem =
@@ -35,11 +38,15 @@ pub BadRecord is Shown {
 }
 
 pub fn reconstruct(records: [Record], council: Rules) -> Meeting {
-  var room = Chamber(), business = Agenda(), votes = List<Vote>()
+  var room = Chamber(), business = Agenda(), votes = List<Vote>(), notes = List<Note>()
   var open: QuestionNumber? = none
   for at, record in records {
     if problem_with(record.event, business, open, council) is some(problem) {
       fail BadRecord { record_number: at + 1, problem }
+    }
+
+    for remark in remarks.about(record.event, open, room, business, council.members) {
+      notes.push(Note { record_number: at + 1, time: record.time, remark })
     }
 
     match record.event {
@@ -65,7 +72,7 @@ pub fn reconstruct(records: [Record], council: Rules) -> Meeting {
     votes.push(Vote { question, at, time: records[at].time, ending: :left_open })
   }
 
-  Meeting { began: records.first()?.time, agenda: business, votes }
+  Meeting { began: records.first()?.time, agenda: business, votes, notes }
 }
 
 fn problem_with(event: Event, business: Agenda, open: QuestionNumber?, council: Rules) -> Problem? {

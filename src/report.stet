@@ -5,7 +5,7 @@ import unicode
 import ./console { Question }
 import ./listing { clock_time }
 import ./meeting { Meeting }
-import ./rules { Majority, Rules }
+import ./rules { Majority, MemberIndex, Rules }
 import ./tally { Outcome, Position }
 
 pub fn heading(held: Meeting, council: Rules) -> Text {
@@ -33,12 +33,37 @@ pub fn question_section(question: Question, held: Meeting, council: Rules) -> Te
         text.add("closed at {clock_time(vote.time)}")
         text.add(if stands { "\n" } else { ", REPLACED by a later vote\n" })
         text.add(names(roll_call, council) + counts(roll_call, question, council))
-        if stands { verdict = verdict_of(roll_call, question, council) }
+        if stands {
+          verdict = verdict_of(roll_call, question, council)
+          text.add(late_conflicts(roll_call, held.agenda.recused_from(question.number), council))
+        }
       }
     }
   }
 
   text + "\n  Result: {verdict}\n"
+}
+
+pub fn notes_section(held: Meeting, council: Rules) -> Text {
+  if held.notes.is_empty() { return "" }
+
+  var text = "\nNotes\n"
+  for note in held.notes {
+    text.add("  {clock_time(note.time)}  {note.remark.words(council.members)}")
+    text.add(" (record {note.record_number})\n")
+  }
+
+  text
+}
+
+fn late_conflicts(roll_call: [Position], recused: Set<MemberIndex>, council: Rules) -> Text {
+  var text = ""
+  for member in recused {
+    if roll_call[member].is_recused { continue }
+    text.add("    {council.members[member].name} declared a conflict only after this vote closed\n")
+  }
+
+  text
 }
 
 fn majority_for(question: Question, council: Rules) -> Majority {
