@@ -15,6 +15,7 @@ type Command =
 
 data ReportOptions {
   rules: cli.File,  // the council's members, quorum and majorities
+  salvage: Bool,    // read a damaged file as far as the damage
 }
 
 Command is cli.Cli
@@ -23,6 +24,7 @@ table Exit   | code: u8 {
   refused    | 1
   unreadable | 2
   unwritable | 3
+  incomplete | 4
 }
 
 data Failure { exit: Exit, message: Text }
@@ -46,10 +48,16 @@ fn read_rules(file: cli.File) -> Rules {
   rules.parse(contents) catch e { fail refusal(file, e.reason) }
 }
 
-fn read_meeting(file: cli.File, council: Rules) -> Meeting {
+data MeetingFile { held: Meeting, damage: console.Damage? }
+
+fn read_meeting(file: cli.File, council: Rules, salvage: Bool) -> MeetingFile {
   recording = decode_meeting(file, read_input(file))
-  if recording.damage is some(damage) { fail refusal(file, "{damage}") }
-  meeting.reconstruct(recording.records, council) catch e { fail refusal(file, "{e}") }
+  if recording.damage is some(damage) and not salvage {
+    fail refusal(file, "{damage} (--salvage reads what comes before it)")
+  }
+
+  held = meeting.reconstruct(recording.records, council) catch e { fail refusal(file, "{e}") }
+  MeetingFile { held, damage: recording.damage }
 }
 
 fn print(fill: fn(fn([u8]) fails io.Error) fails io.Error) {
@@ -66,12 +74,17 @@ fn list_records(file: cli.File) {
 
 fn print_report(file: cli.File, options: ReportOptions) {
   council = read_rules(options.rules)
-  held = read_meeting(file, council)
+  MeetingFile { held, damage } = read_meeting(file, council, options.salvage)
   print(add => {
     add(report.heading(held, council))
+    if damage is some(found) { add(report.damage_warning(found)) }
     for question in held.agenda.questions { add(report.question_section(question, held, council)) }
     add(report.notes_section(held, council))
   })
+
+  if damage is some(found) {
+    fail Failure { exit: :incomplete, message: "{file}: the report stops at {found}" }
+  }
 }
 
 fn run(command: Command) {

@@ -101,8 +101,10 @@ test "report prints nothing for a damaged meeting, an impossible one or bad rule
     write_file("torn", example_meeting[..30])
     write_file("odd", console_file([close(1), :adjourned]))
     write_file("twice", example_rules.replace("102", "101"))
-    expect run_command("report torn --rules rules")
-      == failed(1, "torn: record 2, at byte 21: the file ends inside this record")
+    expect run_command("report torn --rules rules") == failed(
+      1,
+      "torn: record 2, at byte 21: the file ends inside this record (--salvage reads what comes before it)",
+    )
     expect run_command("report odd --rules rules")
       == failed(1, "odd: record 1: voting on question 1 isn't open")
     expect run_command("report meeting --rules twice")
@@ -136,5 +138,21 @@ test "report notes what it couldn't count, and a conflict that came too late" wi
         19:01:10  Carmen Ruiz declared a conflict on question 1 (record 8)
 
       """)
+  })
+}
+
+test "a salvaged report says that it's incomplete" with scenarios {
+  with_tool(() => {
+    // The power fails as the second vote on question 1 closes, which leaves the first one standing.
+    write_file("torn", example_meeting[..example_meeting.size - 12])
+    salvaged = run_command("report torn --rules rules --salvage")
+    expect salvaged.exit_code == 4
+    expect salvaged.stderr.starts_with("rollcall: torn: the report stops at record 37,")
+    expect salvaged.stdout.lines()[2].starts_with("INCOMPLETE: this report stops at record 37,")
+    expect salvaged.stdout.contains("still open when the records end at 19:05:50\n\n  Result: LOST")
+
+    write_file("torn", "CVF1")
+    expect run_command("report torn --rules rules --salvage").exit_code == 4
+    expect run_command("report meeting --rules rules --salvage") == printed(example_report)
   })
 }

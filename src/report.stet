@@ -2,7 +2,7 @@
 import printf
 import time
 import unicode
-import ./console { Question }
+import ./console { Damage, Question }
 import ./listing { clock_time }
 import ./meeting { Meeting }
 import ./rules { Majority, MemberIndex, Rules }
@@ -11,6 +11,11 @@ import ./tally { Outcome, Position }
 pub fn heading(held: Meeting, council: Rules) -> Text {
   began = held.began else return "{council.council}\n"
   "{council.council}, meeting of {time.date(began)}\n"
+}
+
+pub fn damage_warning(damage: Damage) -> Text {
+  "\nINCOMPLETE: this report stops at {damage}.\n"
+    + "Later business is missing, and any vote below may have been taken again.\n"
 }
 
 // Shows every vote on a question, and then the result that stands.
