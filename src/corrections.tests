@@ -1,0 +1,84 @@
+import ./fixtures { close, council, motion, open, press, sit, timed }
+
+fn held() -> Meeting {
+  meeting.reconstruct(
+    timed([sit(1, 101), motion(1), open(1), press(1, :yes), close(1), motion(2)]),
+    council(),
+  )
+}
+
+const to_no = Correction {
+  meeting_sha256: "abc",
+  recorded_at: Moment.epoch(),
+  clerk: "Jo",
+  reason: "Slipped",
+  question: QuestionNumber(1),
+  member: "Ada Okafor",
+  position: :no,
+}
+
+fn loaded(file: [u8]) -> Register { load(file, "abc", held(), council().members) }
+
+fn reviewed(file: [u8], correction: Correction) -> Receipt {
+  loaded(file).review(correction, held(), council().members)
+}
+
+test "a correction is saved as one line" {
+  expect appended("", to_no).utf8_lossy()
+    == `{"meeting_sha256":"abc","recorded_at":"1970-01-01T00:00:00.000Z","clerk":"Jo",`
+      + `"reason":"Slipped","question":1,"member":"Ada Okafor","position":"no"}`
+      + "\n"
+}
+
+test "any clerk and reason read back" (clerk: Line, reason: Line, position: Position) {
+  correction = Correction { ..to_no, clerk, reason, position }
+  expect loaded(appended("", correction)).entries == [Entry { correction, member: 0, was: :yes }]
+}
+
+test "a later correction follows an earlier one, and both are kept" {
+  first = appended("", to_no)
+  file = appended(first[..first.size - each(0, 1)], Correction {
+    ..to_no,
+    member: "ada okafor",
+    position: :abstain,
+  })
+
+  register = loaded(file)
+  expect register.entries.map(entry => entry.was) == [:yes, :no]
+  expect register.corrected[QuestionNumber(1)][..2] == [:abstain, :absent]
+}
+
+test "a correction that's submitted twice is only added once" {
+  expect reviewed("", to_no) == Receipt { number: 1, is_new: true }
+  expect reviewed(appended("", to_no), to_no) == Receipt { number: 1, is_new: false }
+}
+
+test "a correction that was reversed can be made again" {
+  file = appended(appended("", to_no), Correction { ..to_no, position: :yes })
+  expect reviewed(file, to_no) == Receipt { number: 3, is_new: true }
+}
+
+test "a correction has to fit the meeting, and change something" {
+  expect reviewed("", Correction { ..to_no, member: "Zed" }) fails Rejected {
+    reason: "no member is named Zed",
+  }
+
+  expect reviewed("", Correction { ..to_no, question: QuestionNumber(2) }) fails Rejected {
+    reason: "no vote on question 2 was completed",
+  }
+
+  expect reviewed("", Correction { ..to_no, position: :yes }) fails Rejected {
+    reason: `Ada Okafor is already recorded as "yes" on question 1`,
+  }
+
+  expect reviewed(appended("", to_no), Correction { ..to_no, clerk: "Sam" }) fails Rejected {
+    reason: `Ada Okafor is already recorded as "no" on question 1`,
+  }
+}
+
+test "a damaged file, or another meeting's, is refused" {
+  expect loaded(appended("", to_no)[..40]) fails Rejected { .. }
+  expect loaded(appended("", Correction { ..to_no, meeting_sha256: "def" })) fails Rejected {
+    reason: "correction 1: it was made for another console file",
+  }
+}
