@@ -29,3 +29,6 @@
 - Records that contradict each other, such as a vote that closes without opening, are refused. So is
   a question whose kind isn't in the rules.
 - No two members have the same name, whatever its case, or the same card.
+- A correction that would change nothing is refused, unless it repeats that member's latest one on
+  the question, with the same clerk and reason. Then it succeeds, and adds nothing.
+- A correction may lift a recusal, since a conflict can be entered for the wrong card.

@@ -50,3 +50,5 @@ Notes
   19:01:20  Ben Hartley declared a conflict on question 1 (record 9)
   19:03:00  Not counted: a press on question 2 by Ben Hartley, who is recused (record 19)
   19:03:50  Not counted: yes on question 1 from seat 8, with no identified member (record 24)
+
+No file of corrections was given.

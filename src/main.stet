@@ -1,24 +1,42 @@
 // The command itself: its arguments, its files and its exit codes. No other module uses a port.
 import cli
+import codec
 import io
+import sha256
 import system
 import ./console
+import ./corrections { Correction, Register }
 import ./listing
 import ./meeting { Meeting }
 import ./report
-import ./rules { Rules }
+import ./rules { Line, Rules }
+import ./tally { Position }
 
 // Turns a council chamber's button records into named roll calls.
 type Command =
-  | report(meeting: cli.File, ReportOptions)  // print the roll calls
-  | records(meeting: cli.File)                // list the console's records, just as they are
+  | report(meeting: cli.File, ReportOptions)    // print the roll calls
+  | correct(meeting: cli.File, CorrectOptions)  // add a clerk's correction
+  | records(meeting: cli.File)                  // list the console's records, just as they are
 
 data ReportOptions {
-  rules: cli.File,  // the council's members, quorum and majorities
-  salvage: Bool,    // read a damaged file as far as the damage
+  rules: cli.File,         // the council's members, quorum and majorities
+  corrections: cli.File?,  // the corrections to print after the roll calls
+  salvage: Bool,           // read a damaged file as far as the damage
+}
+
+data CorrectOptions {
+  rules: cli.File,        // the council's members, quorum and majorities
+  corrections: cli.File,  // this meeting's corrections, which is created if it's missing
+  question: u16,          // the question's number
+  member: Line,           // the member's name
+  position: Position,     // where the member really stood
+  clerk: Line,            // who is making the correction
+  reason: Line,           // why it's needed
+  salvage: Bool,          // read a damaged file as far as the damage
 }
 
 Command is cli.Cli
+CorrectOptions is cli.Cli { position as "--to" }
 
 table Exit   | code: u8 {
   refused    | 1
@@ -48,16 +66,28 @@ fn read_rules(file: cli.File) -> Rules {
   rules.parse(contents) catch e { fail refusal(file, e.reason) }
 }
 
-data MeetingFile { held: Meeting, damage: console.Damage? }
+data MeetingFile { held: Meeting, damage: console.Damage?, digest: Text }
 
 fn read_meeting(file: cli.File, council: Rules, salvage: Bool) -> MeetingFile {
-  recording = decode_meeting(file, read_input(file))
+  contents = read_input(file)
+  recording = decode_meeting(file, contents)
   if recording.damage is some(damage) and not salvage {
     fail refusal(file, "{damage} (--salvage reads what comes before it)")
   }
 
   held = meeting.reconstruct(recording.records, council) catch e { fail refusal(file, "{e}") }
-  MeetingFile { held, damage: recording.damage }
+  MeetingFile { held, damage: recording.damage, digest: codec.hex(sha256.sha256(contents)) }
+}
+
+fn load_corrections(
+  file: cli.File,
+  contents: [u8],
+  source: MeetingFile,
+  council: Rules,
+) -> Register {
+  corrections.load(contents, source.digest, source.held, council.members) catch e {
+    fail refusal(file, e.reason)
+  }
 }
 
 fn print(fill: fn(fn([u8]) fails io.Error) fails io.Error) {
@@ -74,22 +104,68 @@ fn list_records(file: cli.File) {
 
 fn print_report(file: cli.File, options: ReportOptions) {
   council = read_rules(options.rules)
-  MeetingFile { held, damage } = read_meeting(file, council, options.salvage)
+  source = read_meeting(file, council, options.salvage)
+  held = source.held
+  register: Register? = if options.corrections is some(named) {
+    load_corrections(named, read_input(named), source, council)
+  } else {
+    none
+  }
+
   print(add => {
     add(report.heading(held, council))
-    if damage is some(found) { add(report.damage_warning(found)) }
-    for question in held.agenda.questions { add(report.question_section(question, held, council)) }
+    if source.damage is some(found) { add(report.damage_warning(found)) }
+    for question in held.agenda.questions {
+      add(report.question_section(question, held, council))
+      if register is some(kept) and kept.corrected.has(question.number) {
+        add(report.see_corrections)
+      }
+    }
+
     add(report.notes_section(held, council))
+    add(report.corrections_section(register, held, council))
   })
 
-  if damage is some(found) {
+  if source.damage is some(found) {
     fail Failure { exit: :incomplete, message: "{file}: the report stops at {found}" }
   }
+}
+
+fn add_correction(file: cli.File, options: CorrectOptions) {
+  council = read_rules(options.rules)
+  source = read_meeting(file, council, options.salvage)
+  correction = Correction {
+    meeting_sha256: source.digest,
+    recorded_at: Clock.now(),
+    clerk: options.clerk,
+    reason: options.reason,
+    question: console.QuestionNumber(options.question),
+    member: options.member,
+    position: options.position,
+  }
+
+  var confirmation = ""
+  io.update(options.corrections.path(), saved => {
+    earlier = saved else []
+    register = load_corrections(options.corrections, earlier, source, council)
+    receipt = register.review(correction, source.held, council.members) catch e {
+      fail Failure { exit: :refused, message: e.reason }
+    }
+
+    confirmation =
+      "Correction {receipt.number} {if receipt.is_new { "is" } else { "was already" }} recorded.\n"
+    if receipt.is_new { corrections.appended(earlier, correction) } else { copy earlier }
+  }) catch io.Error(e) {
+    fail Failure { exit: :unwritable, message: "{e.unquoted()}" }
+  }
+
+  print(add => add(confirmation))
 }
 
 fn run(command: Command) {
   match command {
     :report(file, options) => print_report(file, options)
+    :correct(file, options) => add_correction(file, options)
     :records(file) => list_records(file)
   }
 }

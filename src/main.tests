@@ -1,5 +1,7 @@
 // These tests run the real main on a simulated machine.
-import server/scenarios { CommandResult, run_command, write_file }
+import server/scenarios {
+  CommandResult, check_all_or_nothing, check_concurrent, read_file_bytes, run_command, write_file,
+}
 import ./fixtures { abandon, close, console_file, declare, example_rules, motion, open, press, sit }
 
 const example_meeting: [u8] = embed "../examples/meeting.cvf"
@@ -75,6 +77,8 @@ test "report says why a question wasn't decided" with scenarios {
 
         Result: NOT DECIDED, as no vote was completed
 
+      No file of corrections was given.
+
       """)
 
     write_file("meeting", console_file([
@@ -91,6 +95,8 @@ test "report says why a question wasn't decided" with scenarios {
           Majority: 1 of 1, with 1 needed
 
         Result: NOT DECIDED, as there was no quorum
+
+      No file of corrections was given.
 
       """)
   })
@@ -137,6 +143,8 @@ test "report notes what it couldn't count, and a conflict that came too late" wi
         19:01:00  Not applied: a conflict on question 1 for card 999, which belongs to no member (record 7)
         19:01:10  Carmen Ruiz declared a conflict on question 1 (record 8)
 
+      No file of corrections was given.
+
       """)
   })
 }
@@ -154,5 +162,86 @@ test "a salvaged report says that it's incomplete" with scenarios {
     write_file("torn", "CVF1")
     expect run_command("report torn --rules rules --salvage").exit_code == 4
     expect run_command("report meeting --rules rules --salvage") == printed(example_report)
+  })
+}
+
+const corrected_report = "report meeting --rules rules --corrections log"
+
+fn correct(member: Str, to: Str, clerk: Str = "Jo", file: Str = "log") -> Text {
+  "correct meeting --rules rules --corrections {file} --question 1 "
+    + "--member '{member}' --to {to} --clerk '{clerk}' --reason 'Wrong button'"
+}
+
+test "corrections follow the roll calls, which stay as they were" with scenarios {
+  with_tool(() => {
+    expect run_command(correct("Dev Patel", "no")) == printed("Correction 1 is recorded.\n")
+    expect run_command(correct("grace lin", "not-voting", "Sam"))
+      == printed("Correction 2 is recorded.\n")
+    expect run_command(correct("Dev Patel", "no"))
+      == printed("Correction 1 was already recorded.\n")
+
+    ending = """
+      Corrections
+
+        Correction 1, by Jo on 2027-03-01 at 09:00:00 UTC
+          Question 1: Dev Patel, from "yes" to "no"
+          Reason: Wrong button
+
+        Correction 2, by Sam on 2027-03-01 at 09:00:00 UTC
+          Question 1: Grace Lin, from "no" to "not voting"
+          Reason: Wrong button
+
+        Question 1, as corrected
+          Count: 3 yes, 2 no, 0 abstain, 1 not voting, 1 recused
+          Quorum: 6 of 7, with 4 needed
+          Majority: 3 of 6, with 4 needed
+          The result would be: LOST
+      """
+    expected = example_report
+      .replace("\nQuestion 2:", "{report.see_corrections}\nQuestion 2:")
+      .replace("No file of corrections was given.", ending)
+    expect run_command(corrected_report) == printed(expected)
+    expect read_file_bytes("meeting") == example_meeting
+  })
+}
+
+test "a correction that's refused saves nothing" with scenarios {
+  with_tool(() => {
+    expect run_command(correct("Zed", "no")) == failed(1, "no member is named Zed")
+    expect run_command(correct("Dev Patel", "no", clerk: " ")).exit_code == 2
+    expect run_command(corrected_report) == failed(2, "log: no such file or folder")
+  })
+}
+
+test "a correction isn't written into the console's file or the rules" with scenarios {
+  with_tool(() => {
+    for file in ["meeting", "rules"] {
+      expect run_command(correct("Dev Patel", "no", file: file)).exit_code == 1
+    }
+
+    expect read_file_bytes("meeting") == example_meeting
+    expect read_file_bytes("rules") == example_rules
+  })
+}
+
+test "one meeting's corrections aren't applied to another" with scenarios {
+  with_tool(() => {
+    expect run_command(correct("Dev Patel", "no")).exit_code == 0
+    write_file("meeting", console_file([motion(1), open(1), close(1), :adjourned]))
+    refused = failed(1, "log: correction 1: it was made for another console file")
+    expect run_command(corrected_report) == refused
+    expect run_command(correct("Grace Lin", "yes")) == refused
+  })
+}
+
+test "two clerks at once act as if one followed the other" with scenarios {
+  other = each(correct("Dev Patel", "abstain", "Sam"), correct("Dev Patel", "no"), corrected_report)
+  with_tool(() => check_concurrent(correct("Dev Patel", "no"), other, reads: [corrected_report]))
+}
+
+test "whatever fails, a correction is saved whole or not at all" with scenarios {
+  with_tool(() => {
+    expect run_command(correct("Grace Lin", "yes")).exit_code == 0
+    check_all_or_nothing(correct("Dev Patel", "no"), reads: [corrected_report])
   })
 }

@@ -1,8 +1,9 @@
-// Writes out a meeting's roll calls.
+// Writes out a meeting's roll calls, and the notes and corrections that follow them.
 import printf
 import time
 import unicode
 import ./console { Damage, Question }
+import ./corrections { Entry, Register }
 import ./listing { clock_time }
 import ./meeting { Meeting }
 import ./rules { Majority, MemberIndex, Rules }
@@ -59,6 +60,32 @@ pub fn notes_section(held: Meeting, council: Rules) -> Text {
   }
 
   text
+}
+
+pub const see_corrections = "  A clerk has corrected this roll call. See the corrections below.\n"
+
+pub fn corrections_section(register: Register?, held: Meeting, council: Rules) -> Text {
+  kept = register else return "\nNo file of corrections was given.\n"
+  if kept.entries.is_empty() { return "\nThere are no corrections.\n" }
+
+  var text = "\nCorrections\n"
+  for at, entry in kept.entries { text.add(correction_lines(at + 1, entry, council)) }
+  for number, roll_call in kept.corrected {
+    question = held.agenda.question(number) else panic("a question that was voted on was moved")
+    text.add("\n  Question {number}, as corrected\n{counts(roll_call, question, council)}")
+    text.add("    The result would be: {verdict_of(roll_call, question, council)}\n")
+  }
+
+  text
+}
+
+fn correction_lines(number: Int, entry: Entry, council: Rules) -> Text {
+  correction = entry.correction
+  when = "{time.date(correction.recorded_at)} at {clock_time(correction.recorded_at)} UTC"
+  "\n  Correction {number}, by {correction.clerk} on {when}\n"
+    + "    Question {correction.question}: {council.members[entry.member].name}, "
+    + "from \"{entry.was.words}\" to \"{correction.position.words}\"\n"
+    + "    Reason: {correction.reason}\n"
 }
 
 fn late_conflicts(roll_call: [Position], recused: Set<MemberIndex>, council: Rules) -> Text {

@@ -26,6 +26,15 @@ diff "$examples/records.txt" out
 expect_exit 0 "$PROGRAM" report "$examples/meeting.cvf" --rules "$examples/rules.json"
 diff "$examples/report.txt" out
 
+mkdir minutes
+expect_exit 0 "$PROGRAM" correct "$examples/meeting.cvf" --rules "$examples/rules.json" \
+  --corrections minutes/corrections.jsonl --question 1 --member 'Dev Patel' --to no \
+  --clerk 'Jo Marsh' --reason 'Wrong button'
+expect_exit 0 "$PROGRAM" report "$examples/meeting.cvf" --rules "$examples/rules.json" \
+  --corrections minutes/corrections.jsonl
+expect_text out 'Correction 1, by Jo Marsh'
+expect_text out 'The result would be: LOST'
+
 expect_exit 2 "$PROGRAM" records missing
 expect_text err 'no such file or folder'
 
