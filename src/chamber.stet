@@ -1,5 +1,6 @@
 // Follows who is in which seat, and what each member has pressed since voting last opened.
-import ./console { Button, Event, Seat }
+import ./console { Button, Event, Record, Seat }
+import ./history
 import ./rules { Member, MemberIndex, holder }
 import ./tally { Position, RollCall }
 
@@ -10,6 +11,14 @@ pub type Chamber {
   presses: Map<MemberIndex, Button> = Map(),
 }
 
+// Says that this is the chamber as these records leave it.
+pub spec fn Chamber.follows(self, records: [Record], members: [Member]) -> Bool {
+  (every seat: Seat { @seats.get(seat) == history.occupant(records, members, seat) })
+    and (every member: MemberIndex {
+      @presses.get(member) == history.last_press(records, members, member)
+    })
+}
+
 pub fn Chamber.new() -> Chamber { Chamber {} }
 
 pub fn Chamber.occupant(self, seat: Seat) -> MemberIndex? { @seats.get(seat) }
@@ -17,6 +26,17 @@ pub fn Chamber.occupant(self, seat: Seat) -> MemberIndex? { @seats.get(seat) }
 pub fn Chamber.has_pressed(self, member: MemberIndex) -> Bool { @presses.has(member) }
 
 pub fn Chamber.apply(edit self, event: Event, members: [Member]) {
+  claim every records: List<Record> {
+    if records.last() is some(last)
+        and last.event == event
+        and (old self).follows(records[..records.size - 1], members) {
+      @follows(records, members)
+    }
+  }
+
+  // A press from a seat with no identified member changes nothing for anyone.
+  claim if event is :pressed(seat, _) and not (old @seats).has(seat) { identical(self, old self) }
+
   match event {
     :card_inserted(seat, card) => if holder(members, card) is some(member) {
       // A card that the member left behind in another seat no longer speaks for them.

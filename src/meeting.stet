@@ -2,8 +2,9 @@
 import ./agenda { Agenda }
 import ./chamber { Chamber }
 import ./console { Event, QuestionNumber, Record }
+import ./history
 import ./remarks { Remark }
-import ./rules { Rules }
+import ./rules { Member, Rules }
 import ./tally { RollCall }
 
 pub type Ending = closed(RollCall) | abandoned | left_open
@@ -37,10 +38,27 @@ pub BadRecord is Shown {
   }
 }
 
+// Says that a vote's roll call, if it has one, is what the records show when voting closed.
+spec fn Vote.is_faithful(self, records: [Record], members: [Member]) -> Bool {
+  :closed(roll_call) = @ending else return true
+  if @at >= records.size or records[@at].event != :closed(@question) { return false }
+
+  roll_call.size == members.size and every member, position in roll_call {
+    position.is_recused or position.button == history.last_press(records[..@at], members, member)
+  }
+}
+
 pub fn reconstruct(records: [Record], council: Rules) -> Meeting {
+  claim if succeeds {
+    every vote in result.votes { vote.is_faithful(records, council.members) }
+  }
+
   var room = Chamber(), business = Agenda(), votes = List<Vote>(), notes = List<Note>()
   var open: QuestionNumber? = none
   for at, record in records {
+    invariant room.follows(records[..at], council.members)
+    invariant every vote in votes { vote.is_faithful(records, council.members) }
+
     if problem_with(record.event, business, open, council) is some(problem) {
       fail BadRecord { record_number: at + 1, problem }
     }
