@@ -1,10 +1,20 @@
 // The questions that have been moved, and the conflicts of interest that have been declared.
-import ./console { Event, Question, QuestionNumber }
+import ./console { Event, Question, QuestionNumber, Record }
+import ./history
 import ./rules { Member, MemberIndex, holder }
 
 pub type Agenda {
   pub readonly questions: List<Question> = [],  // in the order that they were moved
   conflicts: Map<QuestionNumber, Set<MemberIndex>> = Map(),
+}
+
+// Says that this is the agenda as these records leave it.
+pub spec fn Agenda.follows(self, records: [Record], members: [Member]) -> Bool {
+  @questions == history.questions(records) and every number: QuestionNumber {
+    every member: MemberIndex {
+      @declared_on(number).has(member) == history.has_declared(records, members, member, number)
+    }
+  }
 }
 
 pub fn Agenda.new() -> Agenda { Agenda {} }
@@ -14,6 +24,14 @@ pub fn Agenda.question(self, number: QuestionNumber) -> read Question? {
 }
 
 pub fn Agenda.apply(edit self, event: Event, members: [Member]) {
+  claim every records: List<Record> {
+    if records.last() is some(last)
+        and last.event == event
+        and (old self).follows(records[..records.size - 1], members) {
+      @follows(records, members)
+    }
+  }
+
   if event is :moved(question) { @questions.push(question) }
   if event is :conflict_declared(card, number) and holder(members, card) is some(member) {
     @conflicts.get_or_insert(number, Set()).add(member)
@@ -22,17 +40,35 @@ pub fn Agenda.apply(edit self, event: Event, members: [Member]) {
 
 // Returns the members who have a conflict on this question, or on one that it amends at any remove.
 pub fn Agenda.recused_from(self, number: QuestionNumber) -> Set<MemberIndex> {
-  var recused = @declared_on(number), reached = number
+  claim every member: MemberIndex {
+    result.has(member)
+      == (@declared_on(number).has(member)
+        or any amended in history.amended_by(@questions, number) {
+          @declared_on(amended).has(member)
+        })
+  }
 
-  // A question is moved before its amendments, so one pass backward finds the whole chain.
-  for question in reverse @questions {
+  var recused = @declared_on(number)
+  for amended in @amended_by(number) { recused.add_all(@declared_on(amended)) }
+  recused
+}
+
+// A question is moved before its amendments, so one pass backward finds the whole chain.
+fn Agenda.amended_by(self, number: QuestionNumber) -> List<QuestionNumber> {
+  claim result == history.amended_by(@questions, number)
+
+  var chain = List<QuestionNumber>(), reached = number
+  for at, question in reverse @questions {
+    invariant chain + history.amended_by(@questions[..at], reached)
+      == history.amended_by(@questions, number)
+
     if question.number == reached and question.amends is some(amended) {
-      recused.add_all(@declared_on(amended))
+      chain.push(amended)
       reached = amended
     }
   }
 
-  recused
+  chain
 }
 
 fn Agenda.declared_on(self, number: QuestionNumber) -> Set<MemberIndex> {

@@ -1,6 +1,6 @@
 // What the records mean, for claims. Each answer is found by looking back from the latest record,
 // where the program goes forward and keeps state.
-import ./console { Button, QuestionNumber, Record, Seat }
+import ./console { Button, Question, QuestionNumber, Record, Seat }
 import ./rules { Member, MemberIndex, holder }
 
 // The member whose card was last inserted in a seat, unless it was removed or they have moved.
@@ -25,4 +25,50 @@ pub spec fn last_press(records: [Record], members: [Member], member: MemberIndex
     :pressed(seat, button) if occupant(earlier, members, seat) == member => button
     else => last_press(earlier, members, member)
   }
+}
+
+pub spec fn is_seated(records: [Record], members: [Member], member: MemberIndex) -> Bool {
+  any seat: Seat { occupant(records, members, seat) == member }
+}
+
+pub spec fn questions(records: [Record]) -> [Question] {
+  last = records.last() else return []
+  before = questions(records[..records.size - 1])
+  if last.event is :moved(question) { before + [question] } else { before }
+}
+
+// The question that this one amends, then the one which that amends, and so on.
+pub spec fn amended_by(moved: [Question], number: QuestionNumber) -> [QuestionNumber] {
+  last = moved.last() else return []
+  earlier = moved[..moved.size - 1]
+  if last.number == number and last.amends is some(amended) {
+    [amended] + amended_by(earlier, amended)
+  } else {
+    amended_by(earlier, number)
+  }
+}
+
+pub spec fn has_declared(
+  records: [Record],
+  members: [Member],
+  member: MemberIndex,
+  number: QuestionNumber,
+) -> Bool {
+  last = records.last() else return false
+  (last.event is :conflict_declared(card, named)
+      and named == number
+      and holder(members, card) == member)
+    or has_declared(records[..records.size - 1], members, member, number)
+}
+
+pub spec fn is_recused(
+  records: [Record],
+  members: [Member],
+  member: MemberIndex,
+  number: QuestionNumber,
+) -> Bool {
+  has_declared(records, members, member, number)
+    or any amended in amended_by(questions(records), number) {
+      has_declared(records, members, member, amended)
+    }
 }

@@ -43,8 +43,13 @@ spec fn Vote.is_faithful(self, records: [Record], members: [Member]) -> Bool {
   :closed(roll_call) = @ending else return true
   if @at >= records.size or records[@at].event != :closed(@question) { return false }
 
+  before = records[..@at]
   roll_call.size == members.size and every member, position in roll_call {
-    position.is_recused or position.button == history.last_press(records[..@at], members, member)
+    position.is_recused == history.is_recused(before, members, member, @question)
+      and position.button
+        == (if position.is_recused { none } else { history.last_press(before, members, member) })
+      and position.is_present
+        == (position.button is not none or history.is_seated(before, members, member))
   }
 }
 
@@ -57,6 +62,7 @@ pub fn reconstruct(records: [Record], council: Rules) -> Meeting {
   var open: QuestionNumber? = none
   for at, record in records {
     invariant room.follows(records[..at], council.members)
+    invariant business.follows(records[..at], council.members)
     invariant every vote in votes { vote.is_faithful(records, council.members) }
 
     if problem_with(record.event, business, open, council) is some(problem) {
