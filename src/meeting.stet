@@ -5,7 +5,7 @@ import ./console { Event, QuestionNumber, Record }
 import ./history
 import ./remarks { Remark }
 import ./rules { Member, Rules }
-import ./tally { RollCall }
+import ./tally { Position, RollCall }
 
 pub type Ending = closed(RollCall) | abandoned | left_open
 
@@ -41,11 +41,19 @@ pub BadRecord is Shown {
 // Says that a vote's roll call, if it has one, is what the records show when voting closed.
 spec fn Vote.is_faithful(self, records: [Record], members: [Member]) -> Bool {
   :closed(roll_call) = @ending else return true
-  if @at >= records.size or records[@at].event != :closed(@question) { return false }
+  @at < records.size
+    and records[@at].event == :closed(@question)
+    and is_roll_call(roll_call, @question, records[..@at], members)
+}
 
-  before = records[..@at]
+spec fn is_roll_call(
+  roll_call: [Position],
+  question: QuestionNumber,
+  before: [Record],
+  members: [Member],
+) -> Bool {
   roll_call.size == members.size and every member, position in roll_call {
-    position.is_recused == history.is_recused(before, members, member, @question)
+    position.is_recused == history.is_recused(before, members, member, question)
       and position.button
         == (if position.is_recused { none } else { history.last_press(before, members, member) })
       and position.is_present
@@ -53,16 +61,31 @@ spec fn Vote.is_faithful(self, records: [Record], members: [Member]) -> Bool {
   }
 }
 
+// Says that each close of voting has its roll call, and that the votes are in the records' order.
+spec fn are_complete(votes: [Vote], records: [Record]) -> Bool {
+  (every at, record in records {
+    if record.event is :closed(_) {
+      any vote in votes { vote.at == at and vote.ending is :closed(_) }
+    }
+  })
+    and every later in 0..votes.size {
+      every earlier in 0..later { votes[earlier].at <= votes[later].at }
+    }
+}
+
 pub fn reconstruct(records: [Record], council: Rules) -> Meeting {
   claim if succeeds {
     every vote in result.votes { vote.is_faithful(records, council.members) }
   }
+
+  claim if succeeds { are_complete(result.votes, records) }
 
   var room = Chamber(), business = Agenda(), votes = List<Vote>(), notes = List<Note>()
   var open: QuestionNumber? = none
   for at, record in records {
     invariant room.follows(records[..at], council.members)
     invariant business.follows(records[..at], council.members)
+    invariant are_complete(votes, records[..at]) and every vote in votes { vote.at < at }
     invariant every vote in votes { vote.is_faithful(records, council.members) }
 
     if problem_with(record.event, business, open, council) is some(problem) {
@@ -77,6 +100,9 @@ pub fn reconstruct(records: [Record], council: Rules) -> Meeting {
       :opened(question) => open = question
       :closed(question) => {
         roll_call = room.roll_call(council.members.size, business.recused_from(question))
+
+        // Without this step, the proof takes a long search.
+        prove is_roll_call(roll_call, question, records[..at], council.members)
         votes.push(Vote { question, at, time: record.time, ending: :closed(roll_call) })
         open = none
       }
@@ -123,4 +149,18 @@ fn problem_with(event: Event, business: Agenda, open: QuestionNumber?, council: 
 // Returns the vote that decides a question, which is the last one on it that closed.
 pub fn Meeting.deciding_vote(self, question: QuestionNumber) -> read Vote? {
   @votes.last_where(vote => vote.question == question and vote.ending is :closed(_))
+}
+
+// A question is decided by the roll call at the last record that closes voting on it.
+pub proof fn the_last_vote_decides(
+  records: [Record],
+  members: [Member],
+  held: Meeting,
+  question: QuestionNumber,
+) {
+  require are_complete(held.votes, records)
+  require every vote in held.votes { vote.is_faithful(records, members) }
+
+  claim held.deciding_vote(question)?.at
+    == records.find_last_where(record => record.event == :closed(question))
 }
