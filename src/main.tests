@@ -129,9 +129,11 @@ test "report notes what it couldn't count, and a conflict that came too late" wi
       press(1, :no),
       declare(999, 1),
       declare(103, 1),
+      declare(101, 1),
       :adjourned,
     ]))
     expect run_command("report meeting --rules rules").stdout.ends_with("""
+          Ada Okafor declared a conflict only after this vote closed
           Carmen Ruiz declared a conflict only after this vote closed
 
         Result: NOT DECIDED, as there was no quorum
@@ -142,6 +144,7 @@ test "report notes what it couldn't count, and a conflict that came too late" wi
         19:00:50  Not counted: no from seat 1, with no vote open (record 6)
         19:01:00  Not applied: a conflict on question 1 for card 999, which belongs to no member (record 7)
         19:01:10  Carmen Ruiz declared a conflict on question 1 (record 8)
+        19:01:20  Ada Okafor declared a conflict on question 1 (record 9)
 
       No file of corrections was given.
 

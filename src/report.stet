@@ -90,8 +90,8 @@ fn correction_lines(number: Int, entry: Entry, council: Rules) -> Text {
 
 fn late_conflicts(roll_call: [Position], recused: Set<MemberIndex>, council: Rules) -> Text {
   var text = ""
-  for member in recused {
-    if roll_call[member].is_recused { continue }
+  for member, position in roll_call {
+    if position.is_recused or not recused.has(member) { continue }
     text.add("    {council.members[member].name} declared a conflict only after this vote closed\n")
   }
 
