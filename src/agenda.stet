@@ -5,6 +5,7 @@ import ./rules { Member, MemberIndex, holder }
 
 pub type Agenda {
   pub readonly questions: List<Question> = [],  // in the order that they were moved
+  numbers: Set<QuestionNumber> = Set(),
   conflicts: Map<QuestionNumber, Set<MemberIndex>> = Map(),
 }
 
@@ -19,6 +20,8 @@ pub spec fn Agenda.follows(self, records: [Record], members: [Member]) -> Bool {
 
 pub fn Agenda.new() -> Agenda { Agenda {} }
 
+pub fn Agenda.has(self, number: QuestionNumber) -> Bool { @numbers.has(number) }
+
 pub fn Agenda.question(self, number: QuestionNumber) -> read Question? {
   @questions.last_where(question => question.number == number)
 }
@@ -32,7 +35,11 @@ pub fn Agenda.apply(edit self, event: Event, members: [Member]) {
     }
   }
 
-  if event is :moved(question) { @questions.push(question) }
+  if event is :moved(question) {
+    @questions.push(question)
+    @numbers.add(question.number)
+  }
+
   if event is :conflict_declared(card, number) and holder(members, card) is some(member) {
     @conflicts.get_or_insert(number, Set()).add(member)
   }
@@ -62,10 +69,9 @@ fn Agenda.amended_by(self, number: QuestionNumber) -> List<QuestionNumber> {
     invariant chain + history.amended_by(@questions[..at], reached)
       == history.amended_by(@questions, number)
 
-    if question.number == reached and question.amends is some(amended) {
-      chain.push(amended)
-      reached = amended
-    }
+    if question.number != reached { continue }
+    reached = question.amends else return chain
+    chain.push(reached)
   }
 
   chain

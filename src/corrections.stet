@@ -57,7 +57,7 @@ fn Register.enter(edit self, correction: Correction, held: Meeting, members: [Me
   name = unicode.name_key(correction.member)
   member = members.find_where(each => unicode.name_key(each.name) == name)
     else fail Rejected { reason: "no member is named {correction.member}" }
-  some(:closed(recorded)) = held.deciding_vote(correction.question)?.ending
+  some(:closed(recorded)) = meeting.deciding_vote(held.votes, correction.question)?.ending
     else fail Rejected { reason: "no vote on question {correction.question} was completed" }
 
   edit roll_call = @corrected.get_or_insert(correction.question, recorded)

@@ -41,11 +41,8 @@ pub spec fn questions(records: [Record]) -> [Question] {
 pub spec fn amended_by(moved: [Question], number: QuestionNumber) -> [QuestionNumber] {
   last = moved.last() else return []
   earlier = moved[..moved.size - 1]
-  if last.number == number and last.amends is some(amended) {
-    [amended] + amended_by(earlier, amended)
-  } else {
-    amended_by(earlier, number)
-  }
+  if last.number != number { return amended_by(earlier, number) }
+  if last.amends is some(amended) { [amended] + amended_by(earlier, amended) } else { [] }
 }
 
 pub spec fn has_declared(

@@ -105,26 +105,13 @@ fn list_records(file: cli.File) {
 fn print_report(file: cli.File, options: ReportOptions) {
   council = read_rules(options.rules)
   source = read_meeting(file, council, options.salvage)
-  held = source.held
   register: Register? = if options.corrections is some(named) {
     load_corrections(named, read_input(named), source, council)
   } else {
     none
   }
 
-  print(add => {
-    add(report.heading(held, council))
-    if source.damage is some(found) { add(report.damage_warning(found)) }
-    for question in held.agenda.questions {
-      add(report.question_section(question, held, council))
-      if register is some(kept) and kept.corrected.has(question.number) {
-        add(report.see_corrections)
-      }
-    }
-
-    add(report.notes_section(held, council))
-    add(report.corrections_section(register, held, council))
-  })
+  print(add => report.write(source.held, source.damage, register, council, add))
 
   if source.damage is some(found) {
     fail Failure { exit: :incomplete, message: "{file}: the report stops at {found}" }

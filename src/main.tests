@@ -200,8 +200,9 @@ test "corrections follow the roll calls, which stay as they were" with scenarios
           Majority: 3 of 6, with 4 needed
           The result would be: LOST
       """
+    pointer = "  A clerk has corrected this roll call. See the corrections below.\n"
     expected = example_report
-      .replace("\nQuestion 2:", "{report.see_corrections}\nQuestion 2:")
+      .replace("\nQuestion 2:", "{pointer}\nQuestion 2:")
       .replace("No file of corrections was given.", ending)
     expect run_command(corrected_report) == printed(expected)
     expect read_file_bytes("meeting") == example_meeting

@@ -128,8 +128,8 @@ pub fn reconstruct(records: [Record], council: Rules) -> Meeting {
 fn problem_with(event: Event, business: Agenda, open: QuestionNumber?, council: Rules) -> Problem? {
   match event {
     :moved(question) => {
-      if business.question(question.number) is not none { return :moved_twice(question.number) }
-      if question.amends is some(amended) and business.question(amended) is none {
+      if business.has(question.number) { return :moved_twice(question.number) }
+      if question.amends is some(amended) and not business.has(amended) {
         return :not_moved(amended)
       }
 
@@ -137,7 +137,7 @@ fn problem_with(event: Event, business: Agenda, open: QuestionNumber?, council: 
     }
     :opened(number) => {
       if open is some(other) { return :still_open(other) }
-      if business.question(number) is none { return :not_moved(number) }
+      if not business.has(number) { return :not_moved(number) }
     }
     :closed(number) | :abandoned(number) => if open != number { return :not_open(number) }
     else => {}
@@ -147,20 +147,20 @@ fn problem_with(event: Event, business: Agenda, open: QuestionNumber?, council: 
 }
 
 // Returns the vote that decides a question, which is the last one on it that closed.
-pub fn Meeting.deciding_vote(self, question: QuestionNumber) -> read Vote? {
-  @votes.last_where(vote => vote.question == question and vote.ending is :closed(_))
+pub fn deciding_vote(votes: [Vote], question: QuestionNumber) -> read Vote? {
+  votes.last_where(vote => vote.question == question and vote.ending is :closed(_))
 }
 
 // A question is decided by the roll call at the last record that closes voting on it.
 pub proof fn the_last_vote_decides(
   records: [Record],
   members: [Member],
-  held: Meeting,
+  votes: [Vote],
   question: QuestionNumber,
 ) {
-  require are_complete(held.votes, records)
-  require every vote in held.votes { vote.is_faithful(records, members) }
+  require are_complete(votes, records)
+  require every vote in votes { vote.is_faithful(records, members) }
 
-  claim held.deciding_vote(question)?.at
+  claim deciding_vote(votes, question)?.at
     == records.find_last_where(record => record.event == :closed(question))
 }

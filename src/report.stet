@@ -5,31 +5,52 @@ import unicode
 import ./console { Damage, Question }
 import ./corrections { Entry, Register }
 import ./listing { clock_time }
-import ./meeting { Meeting }
+import ./meeting { Meeting, Vote }
 import ./rules { Majority, MemberIndex, Rules }
 import ./tally { Outcome, Position }
 
-pub fn heading(held: Meeting, council: Rules) -> Text {
+pub fn write<E>(
+  held: Meeting,
+  damage: Damage?,
+  register: Register?,
+  council: Rules,
+  add: fn([u8]) fails E,
+) {
+  add(heading(held, council))
+  if damage is some(found) { add(damage_warning(found)) }
+
+  votes_by_question = held.votes.group_by(vote => vote.question)
+  for question in held.agenda.questions {
+    votes = votes_by_question.get(question.number) else []
+    add(question_section(question, votes, held, council))
+    if register is some(kept) and kept.corrected.has(question.number) { add(see_corrections) }
+  }
+
+  add(notes_section(held, council))
+  add(corrections_section(register, held, council))
+}
+
+fn heading(held: Meeting, council: Rules) -> Text {
   began = held.began else return "{council.council}\n"
   "{council.council}, meeting of {time.date(began)}\n"
 }
 
-pub fn damage_warning(damage: Damage) -> Text {
+fn damage_warning(damage: Damage) -> Text {
   "\nINCOMPLETE: this report stops at {damage}.\n"
     + "Later business is missing, and any vote below may have been taken again.\n"
 }
 
 // Shows every vote on a question, and then the result that stands.
-pub fn question_section(question: Question, held: Meeting, council: Rules) -> Text {
+fn question_section(question: Question, votes: [Vote], held: Meeting, council: Rules) -> Text {
   majority = majority_for(question, council)
   form = if question.amends is some(amended) { "Amendment to question {amended}" } else { "Motion" }
   var text = "\nQuestion {question.number}: {printf.replace_control_chars(question.title)}\n"
   text.add("  {form} ({printf.replace_control_chars(question.kind)}), ")
   text.add("needing {majority.needs} of the {majority.of.words}\n")
 
-  deciding_record = held.deciding_vote(question.number)?.at
+  deciding_record = meeting.deciding_vote(votes, question.number)?.at
   var verdict: Str = "NOT DECIDED, as no vote was completed"
-  for index, vote in held.votes.filter(each => each.question == question.number) {
+  for index, vote in votes {
     text.add("\n  Vote {index + 1}, ")
     match vote.ending {
       :abandoned => text.add("abandoned at {clock_time(vote.time)}\n")
@@ -50,7 +71,7 @@ pub fn question_section(question: Question, held: Meeting, council: Rules) -> Te
   text + "\n  Result: {verdict}\n"
 }
 
-pub fn notes_section(held: Meeting, council: Rules) -> Text {
+fn notes_section(held: Meeting, council: Rules) -> Text {
   if held.notes.is_empty() { return "" }
 
   var text = "\nNotes\n"
@@ -62,9 +83,9 @@ pub fn notes_section(held: Meeting, council: Rules) -> Text {
   text
 }
 
-pub const see_corrections = "  A clerk has corrected this roll call. See the corrections below.\n"
+const see_corrections = "  A clerk has corrected this roll call. See the corrections below.\n"
 
-pub fn corrections_section(register: Register?, held: Meeting, council: Rules) -> Text {
+fn corrections_section(register: Register?, held: Meeting, council: Rules) -> Text {
   kept = register else return "\nNo file of corrections was given.\n"
   if kept.entries.is_empty() { return "\nThere are no corrections.\n" }
 

@@ -98,8 +98,10 @@ test "the printed roll calls and results match a plain model" (rounds: List<Roun
 
   council = rules.parse(three_members)
   held = meeting.reconstruct(console.decode(console_file(events + [:adjourned])).records, council)
-  section = question_section(held.agenda.questions[shown], held, council)
+  var output = ""
+  write(held, none, none, council, piece => output.add(piece.utf8_lossy()))
+  section = output.split_text("\nQuestion ").list()[shown + 1]
   rows = section.lines().filter(line => line.words().first() is some("A" | "B" | "C"))
   expect rows.join("\n") == expected_rows.join("\n")
-  expect section.ends_with("  Result: {verdict}\n")
+  expect section.contains("  Result: {verdict}\n")
 }

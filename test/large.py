@@ -1,0 +1,61 @@
+#!/usr/bin/env python3
+"""Runs each command on a meeting that uses every question number.
+
+The file is written from FORMAT.md alone, and shares no code with the program.
+"""
+import json
+import os
+import struct
+import subprocess
+import zlib
+
+QUESTIONS = 65536
+MEMBERS = 15
+
+
+def meeting():
+    """Yields each record's type and body. Odd questions get exactly two thirds, and even ones miss."""
+    for member in range(MEMBERS):
+        yield 1, struct.pack(">HI", member, 100 + member)
+    for question in range(QUESTIONS):
+        number = struct.pack(">H", question)
+        title = b"x" * 65524 if question == 0 else b"A motion"  # The first fills a whole body.
+        yield 4, number + b"\x08ordinary" + title
+        yield 7, number
+        ayes = MEMBERS * 2 // 3 - 1 + question % 2
+        for seat in range(MEMBERS):
+            yield 3, struct.pack(">HB", seat, 1 if seat < ayes else 2)
+        yield 8, number
+    yield 10, b""
+
+
+def run(*arguments):
+    return subprocess.check_output([os.environ["PROGRAM"], *arguments], text=True)
+
+
+with open("meeting.cvf", "wb") as file:
+    file.write(b"CVF1")
+    checksum = 0
+    for code, body in meeting():
+        record = struct.pack(">HBI", len(body), code, 0xFFFFFFFF) + body
+        checksum = zlib.crc32(record, checksum)
+        file.write(record + struct.pack(">I", checksum))
+
+with open("rules.json", "w") as file:
+    json.dump({
+        "council": "Large",
+        "members": [{"name": f"Member {n}", "cards": [100 + n]} for n in range(MEMBERS)],
+        "quorum": {"needs": "more than 1/2", "counts_recused": False},
+        "majorities": {"ordinary": {"needs": "at least 2/3", "of": "votes_cast"}},
+    }, file)
+
+assert run("records", "meeting.cvf").count("\n") == MEMBERS + QUESTIONS * (MEMBERS + 3) + 1
+
+inputs = ["meeting.cvf", "--rules", "rules.json", "--corrections", "corrections.jsonl"]
+run("correct", *inputs, "--question", "65535", "--member", "Member 0", "--to", "no",
+    "--clerk", "Jo", "--reason", "Wrong button")
+
+report = run("report", *inputs)
+assert report.startswith("Large, meeting of 2106-02-07\n")
+assert report.count("Result: CARRIED") == report.count("Result: LOST") == QUESTIONS // 2
+assert report.endswith("The result would be: LOST\n")
