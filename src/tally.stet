@@ -44,6 +44,18 @@ pub fn decide(roll_call: [Position], quorum: Quorum, majority: Majority) -> Tall
   claim (result.outcome is :carried)
     == (has_quorum and ayes > 0 and majority.needs.is_met(ayes, base))
 
+  // Each `needed` is the smallest count that would do.
+  claim every count: Int {
+    (count >= result.quorum.needed) == quorum.needs.is_met(count, roll_call.size)
+  }
+
+  claim every count: Int {
+    (count >= result.majority.needed) == (count > 0 and majority.needs.is_met(count, base))
+  }
+
+  // It never takes more people than there are, unless there are none.
+  claim result.quorum.needed <= max(roll_call.size, 1) and result.majority.needed <= max(base, 1)
+
   // If the rules ask for half or more, the smaller side never wins, whatever the share is of.
   claim if result.outcome is :carried
       and 2 * majority.needs.numerator >= majority.needs.denominator {

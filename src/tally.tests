@@ -30,6 +30,13 @@ test "each base takes in its own members" {
   expect Base.all.map(of => tally_of(Position.all, "more than 1/2", of).majority.of) == [2, 4, 5, 7]
 }
 
+test "the number needed is a share of the base, and is never zero" {
+  expect Base.all.map(of => tally_of(Position.all, "at least 2/3", of).majority.needed)
+    == [2, 3, 4, 5]
+  expect tally_of(Position.all, "at least 2/3").quorum == Count { reached: 4, of: 7, needed: 4 }
+  expect tally_of([:abstain], "at least 2/3").majority == Count { reached: 0, of: 0, needed: 1 }
+}
+
 test "nothing carries with nobody in favor" {
   expect tally_of([:abstain, :abstain], "at least 2/3").outcome == :lost
   expect tally_of([:recused], "at least 2/3", each(Base.all), counts_recused: true).outcome == :lost
