@@ -99,8 +99,10 @@ pub fn appended(file: [u8], correction: Correction) -> List<u8> {
   // Every byte of the earlier corrections stays as it was.
   claim result.size > file.size and result[..file.size] == file
 
+  // An editor may save an empty file as just a byte order mark, which isn't an unfinished line.
+  lines = file.strip_prefix("\u{feff}") else file
   var longer = copy file
-  if file.last() is some(last) and last != '\n' { longer.push('\n') }
+  if lines.last() is some(last) and last != '\n' { longer.push('\n') }
   longer.extend(json.encode(correction))
   longer.push('\n')
   longer

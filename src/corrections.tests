@@ -48,6 +48,12 @@ test "a later correction follows an earlier one, and both are kept" {
   expect register.corrected[QuestionNumber(1)][..2] == [:abstain, :absent]
 }
 
+test "a file that an editor has saved can still be read once it's added to" {
+  line = json.encode(to_no)
+  earlier = each("", "\u{feff}") + each("", line, "{line}\n", "{line}\r", "{line}\r\n")
+  expect loaded(appended(earlier, to_no)).entries.size == loaded(earlier).entries.size + 1
+}
+
 test "a correction that's submitted twice is only added once" {
   expect reviewed("", to_no) == Receipt { number: 1, is_new: true }
   expect reviewed(appended("", to_no), to_no) == Receipt { number: 1, is_new: false }
