@@ -31,12 +31,107 @@ pub type Register {
   pub readonly corrected: Map<QuestionNumber, RollCall> = Map(),
 }
 
+// Where a member stands on a question: as their own latest correction on it says, or else as the
+// console recorded in the deciding vote. This is none if there's no such vote, or no such member.
+pub spec fn standing(
+  entries: [Entry],
+  held: Meeting,
+  question: QuestionNumber,
+  member: MemberIndex,
+) -> Position? {
+  last = entries.last() else {
+    some(:closed(recorded)) = meeting.deciding_vote(held.votes, question)?.ending else return none
+    return recorded.get(member)
+  }
+
+  if last.correction.question == question and last.member == member {
+    last.correction.position
+  } else {
+    standing(entries[..entries.size - 1], held, question, member)
+  }
+}
+
+// Says that the corrected roll calls, and each entry's `was`, are what the entries make of this
+// meeting.
+pub spec fn Register.follows(self, held: Meeting) -> Bool {
+  (every question: QuestionNumber {
+    @corrected.has(question) == @entries.any(entry => entry.correction.question == question)
+  })
+    and (every question: QuestionNumber {
+      every member: MemberIndex {
+        if @corrected.get(question) is some(roll_call) {
+          roll_call.get(member) == standing(@entries, held, question, member)
+        }
+      }
+    })
+    and every at, entry in @entries {
+      standing(@entries[..at], held, entry.correction.question, entry.member) == entry.was
+    }
+}
+
+// A correction changes only its own member on its own question, and the latest one stands.
+pub proof fn the_latest_correction_stands(
+  entries: [Entry],
+  held: Meeting,
+  question: QuestionNumber,
+  member: MemberIndex,
+) {
+  spec own =
+    entries.filter(entry => entry.correction.question == question and entry.member == member)
+  claim standing(entries, held, question, member)
+    == if own.last() is some(latest) {
+      some(latest.correction.position)
+    } else {
+      standing([], held, question, member)
+    }
+}
+
+spec fn Entry.is_for(self, meeting_sha256: Str, members: [Member]) -> Bool {
+  @correction.meeting_sha256 == meeting_sha256
+    and member_named(members, @correction.member) == @member
+}
+
+fn member_named(members: [Member], name: Str) -> MemberIndex? {
+  claim if result is some(at) {
+    at < members.size and unicode.name_key(members[at].name) == unicode.name_key(name)
+  }
+
+  claim if result is none {
+    every member in members { unicode.name_key(member.name) != unicode.name_key(name) }
+  }
+
+  key = unicode.name_key(name)
+  members.find_where(member => unicode.name_key(member.name) == key)
+}
+
 pub data Rejected { reason: Text }
 
 pub fn load(file: [u8], meeting_sha256: Str, held: Meeting, members: [Member]) -> Register {
+  claim if succeeds { result.follows(held) }
+  claim if succeeds {
+    every entry in result.entries { entry.is_for(meeting_sha256, members) }
+  }
+
+  // Each line gives one entry, in order.
+  claim if succeeds {
+    file.utf8() is some(saved)
+      and result.entries.size == saved.lines().size
+      and every at, line in saved.lines() {
+        json.decode_saved<Correction>(line) == result.entries[at].correction
+      }
+  }
+
   var register = Register { meeting_sha256 }
   text = file.utf8() else fail Rejected { reason: "this isn't a file of corrections" }
-  for at, line in text.lines() {
+  lines = text.lines()
+  for at, line in lines {
+    invariant register.follows(held) and register.meeting_sha256 == meeting_sha256
+    invariant every entry in register.entries { entry.is_for(meeting_sha256, members) }
+    invariant register.entries.size == at
+    invariant every done in 0..at {
+      json.decode_saved<Correction>(lines[done]) == register.entries[done].correction
+    }
+
     correction = json.decode_saved<Correction>(line) catch e {
       fail Rejected { reason: "correction {at + 1} can't be read: {e}" }
     }
@@ -50,12 +145,24 @@ pub fn load(file: [u8], meeting_sha256: Str, held: Meeting, members: [Member]) -
 }
 
 fn Register.enter(edit self, correction: Correction, held: Meeting, members: [Member]) {
+  proved require @follows(held)
+  claim @follows(held) and @meeting_sha256 == old @meeting_sha256
+  claim succeeds
+    == (correction.meeting_sha256 == @meeting_sha256
+      and member_named(members, correction.member) is not none
+      and meeting.deciding_vote(held.votes, correction.question) is not none)
+  claim if succeeds {
+    @entries.last() is some(entry)
+      and @entries == old @entries + [entry]
+      and entry.correction == correction
+      and entry.is_for(@meeting_sha256, members)
+  }
+
   if correction.meeting_sha256 != @meeting_sha256 {
     fail Rejected { reason: "it was made for another console file" }
   }
 
-  name = unicode.name_key(correction.member)
-  member = members.find_where(each => unicode.name_key(each.name) == name)
+  member = member_named(members, correction.member)
     else fail Rejected { reason: "no member is named {correction.member}" }
   some(:closed(recorded)) = meeting.deciding_vote(held.votes, correction.question)?.ending
     else fail Rejected { reason: "no vote on question {correction.question} was completed" }
@@ -63,6 +170,20 @@ fn Register.enter(edit self, correction: Correction, held: Meeting, members: [Me
   edit roll_call = @corrected.get_or_insert(correction.question, recorded)
   was = replace(edit roll_call[member], correction.position)
   @entries.push(Entry { correction, member, was })
+
+  // Without these steps, the proof takes a long search.
+  prove standing(old @entries, held, correction.question, member) == was
+  prove every at in 0..@entries.size { @entries[..at] == (old @entries)[..at] }
+  prove every question: QuestionNumber {
+    every other: MemberIndex {
+      standing(@entries, held, question, other)
+        == if question == correction.question and other == member {
+          some(correction.position)
+        } else {
+          standing(old @entries, held, question, other)
+        }
+    }
+  }
 }
 
 pub data Receipt { number: Int, is_new: Bool }
@@ -74,6 +195,8 @@ pub fn Register.review(
   held: Meeting,
   members: [Member],
 ) -> Receipt {
+  proved require @follows(held)
+
   count = @entries.size
   @enter(correction, held, members)
   entry = @entries[count]

@@ -1,10 +1,18 @@
+import ./console { Button, Event }
 import ./fixtures { close, council, motion, open, press, sit, timed }
 
+// Only Ada is there. She votes yes on 1, no vote is held on 2, and she abstains when 3 is taken
+// again.
 fn held() -> Meeting {
-  meeting.reconstruct(
-    timed([sit(1, 101), motion(1), open(1), press(1, :yes), close(1), motion(2)]),
-    council(),
-  )
+  events = [sit(1, 101), motion(1), motion(2), motion(3)]
+    + vote(1, :yes)
+    + vote(3, :no)
+    + vote(3, :abstain)
+  meeting.reconstruct(timed(events), council())
+}
+
+fn vote(question: u16, button: Button) -> List<Event> {
+  [open(question), press(1, button), close(question)]
 }
 
 const to_no = Correction {
@@ -46,6 +54,23 @@ test "a later correction follows an earlier one, and both are kept" {
   register = loaded(file)
   expect register.entries.map(entry => entry.was) == [:yes, :no]
   expect register.corrected[QuestionNumber(1)][..2] == [:abstain, :absent]
+}
+
+test "a correction changes only its own member, in the vote that decided its own question" {
+  var file = List<u8>()
+  for correction in [
+    Correction { ..to_no, question: QuestionNumber(3), member: "Ben Hartley" },
+    to_no,
+    Correction { ..to_no, question: QuestionNumber(3), member: "Ben Hartley", position: :recused },
+    Correction { ..to_no, member: "Carmen Ruiz", position: :yes },
+  ] {
+    file = appended(file, correction)
+  }
+
+  register = loaded(file)
+  expect register.entries.map(entry => entry.was) == [:absent, :yes, :no, :absent]
+  expect register.corrected[QuestionNumber(1)][..4] == [:no, :absent, :yes, :absent]
+  expect register.corrected[QuestionNumber(3)][..4] == [:abstain, :recused, :absent, :absent]
 }
 
 test "a file that an editor has saved can still be read once it's added to" {
