@@ -197,6 +197,27 @@ pub fn Register.review(
 ) -> Receipt {
   proved require @follows(held)
 
+  spec earlier = old @entries
+  spec named = member_named(members, correction.member)
+  spec fits = correction.meeting_sha256 == old @meeting_sha256
+    and named is not none
+    and meeting.deciding_vote(held.votes, correction.question) is not none
+  spec changes = named is some(member)
+    and standing(earlier, held, correction.question, member) != correction.position
+  spec previous = earlier.find_last_where(
+    each => named == each.member and each.correction.question == correction.question
+  )
+  spec repeats = previous is some(at)
+    and earlier[at].correction.clerk == correction.clerk
+    and earlier[at].correction.reason == correction.reason
+
+  // One that changes a position is added. One that doesn't is refused, unless it's a repeat.
+  claim succeeds == (fits and (changes or repeats))
+  claim if succeeds {
+    result.is_new == changes
+      and if changes { result.number == earlier.size + 1 } else { previous == result.number - 1 }
+  }
+
   count = @entries.size
   @enter(correction, held, members)
   entry = @entries[count]

@@ -84,6 +84,19 @@ test "a correction that's submitted twice is only added once" {
   expect reviewed(appended("", to_no), to_no) == Receipt { number: 1, is_new: false }
 }
 
+test "a repeat is of the same member's correction on the same question" {
+  on_three = Correction { ..to_no, question: QuestionNumber(3) }
+  for_ben = Correction { ..to_no, member: "Ben Hartley" }
+  expect reviewed(appended("", to_no), on_three) == Receipt { number: 2, is_new: true }
+  expect reviewed(appended("", to_no), for_ben) == Receipt { number: 2, is_new: true }
+
+  file = appended(appended(appended("", to_no), on_three), for_ben)
+  for at, repeat in [to_no, on_three, for_ben] {
+    expect reviewed(file, repeat) == Receipt { number: at + 1, is_new: false }
+    expect reviewed(file, Correction { ..repeat, reason: "Another" }) fails Rejected { .. }
+  }
+}
+
 test "a correction that was reversed can be made again" {
   file = appended(appended("", to_no), Correction { ..to_no, position: :yes })
   expect reviewed(file, to_no) == Receipt { number: 3, is_new: true }
