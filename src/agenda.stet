@@ -8,6 +8,9 @@ pub type Agenda {
   numbers: Set<QuestionNumber> = Set(),
   conflicts: Map<QuestionNumber, Set<MemberIndex>> = Map(),
 }
+  claim every number: QuestionNumber {
+    @numbers.has(number) == any question in @questions { question.number == number }
+  }
 
 // Says that this is the agenda as these records leave it.
 pub spec fn Agenda.follows(self, records: [Record], members: [Member]) -> Bool {

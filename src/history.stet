@@ -1,7 +1,7 @@
 // What the records mean, for claims. Each answer is found by looking back from the latest record,
 // where the program goes forward and keeps state.
-import ./console { Button, Question, QuestionNumber, Record, Seat }
-import ./rules { Member, MemberIndex, holder }
+import ./console { Button, Event, Question, QuestionNumber, Record, Seat }
+import ./rules { Member, MemberIndex, Rules, holder }
 
 // The member whose card was last inserted in a seat, unless it was removed or they have moved.
 pub spec fn occupant(records: [Record], members: [Member], seat: Seat) -> MemberIndex? {
@@ -68,4 +68,34 @@ pub spec fn is_recused(
     or any amended in amended_by(questions(records), number) {
       has_declared(records, members, member, amended)
     }
+}
+
+pub spec fn was_moved(records: [Record], number: QuestionNumber) -> Bool {
+  any question in questions(records) { question.number == number }
+}
+
+// The question that's being voted on.
+pub spec fn open_question(records: [Record]) -> QuestionNumber? {
+  last = records.last() else return none
+  match last.event {
+    :opened(number) => number
+    :closed(_) | :abandoned(_) => none
+    else => open_question(records[..records.size - 1])
+  }
+}
+
+// Says that FORMAT.md lets this event come next. Cards, presses and conflicts may come at any time.
+pub spec fn allows(records: [Record], next: Event, council: Rules) -> Bool {
+  match next {
+    :moved(question) => not was_moved(records, question.number)
+      and council.majorities.has(question.kind)
+      and (if question.amends is some(amended) { was_moved(records, amended) } else { true })
+    :opened(number) => was_moved(records, number) and open_question(records) is none
+    :closed(number) | :abandoned(number) => open_question(records) == number
+    else => true
+  }
+}
+
+pub spec fn is_valid(records: [Record], council: Rules) -> Bool {
+  every at, record in records { allows(records[..at], record.event, council) }
 }

@@ -74,6 +74,16 @@ spec fn are_complete(votes: [Vote], records: [Record]) -> Bool {
 }
 
 pub fn reconstruct(records: [Record], council: Rules) -> Meeting {
+  // Every valid meeting is accepted. Any other is refused, at the first record that isn't allowed.
+  claim never panics
+  claim succeeds == history.is_valid(records, council)
+  claim if fails BadRecord { record_number, .. } {
+    1 <= record_number <= records.size
+      and history.is_valid(records[..record_number - 1], council)
+      and not history.is_valid(records[..record_number], council)
+  }
+
+  claim if succeeds { result.agenda.follows(records, council.members) }
   claim if succeeds {
     every vote in result.votes { vote.is_faithful(records, council.members) }
   }
@@ -83,6 +93,8 @@ pub fn reconstruct(records: [Record], council: Rules) -> Meeting {
   var room = Chamber(), business = Agenda(), votes = List<Vote>(), notes = List<Note>()
   var open: QuestionNumber? = none
   for at, record in records {
+    invariant history.is_valid(records[..at], council)
+    invariant open == history.open_question(records[..at])
     invariant room.follows(records[..at], council.members)
     invariant business.follows(records[..at], council.members)
     invariant are_complete(votes, records[..at]) and every vote in votes { vote.at < at }
@@ -126,6 +138,12 @@ pub fn reconstruct(records: [Record], council: Rules) -> Meeting {
 }
 
 fn problem_with(event: Event, business: Agenda, open: QuestionNumber?, council: Rules) -> Problem? {
+  claim every records: List<Record> {
+    if business.questions == history.questions(records) and open == history.open_question(records) {
+      (result is none) == history.allows(records, event, council)
+    }
+  }
+
   match event {
     :moved(question) => {
       if business.has(question.number) { return :moved_twice(question.number) }

@@ -57,3 +57,10 @@ test "records that contradict each other or the rules are refused" {
   expect refusal([motion(2, kind: "budget")])
     == `record 4: the rules have no majority for questions of the kind "budget"`
 }
+
+test "an unusual meeting is accepted if nothing in it is contradictory" {
+  expect reconstruct([], council()) succeeds
+  expect refusal([declare(101, 9), declare(101, 9), press(9, :yes), sit(1, 101)]) == "accepted"
+  expect refusal([open(1), amendment(2, 1), motion(0), close(1)]) == "accepted"
+  expect refusal(first_vote + [amendment(0, 1), open(0), abandon(0)] + first_vote) == "accepted"
+}
