@@ -61,7 +61,7 @@ spec fn is_roll_call(
   }
 }
 
-// Says that each close of voting has its roll call, and that the votes are in the records' order.
+// Says that each close of voting has one roll call, and that the votes are in the records' order.
 spec fn are_complete(votes: [Vote], records: [Record]) -> Bool {
   (every at, record in records {
     if record.event is :closed(_) {
@@ -69,7 +69,7 @@ spec fn are_complete(votes: [Vote], records: [Record]) -> Bool {
     }
   })
     and every later in 0..votes.size {
-      every earlier in 0..later { votes[earlier].at <= votes[later].at }
+      every earlier in 0..later { votes[earlier].at < votes[later].at }
     }
 }
 
@@ -98,6 +98,7 @@ pub fn reconstruct(records: [Record], council: Rules) -> Meeting {
     invariant room.follows(records[..at], council.members)
     invariant business.follows(records[..at], council.members)
     invariant are_complete(votes, records[..at]) and every vote in votes { vote.at < at }
+    invariant open is none or every vote in votes { vote.at < at - 1 }
     invariant every vote in votes { vote.is_faithful(records, council.members) }
 
     if problem_with(record.event, business, open, council) is some(problem) {

@@ -16,19 +16,30 @@ pub fn write<E>(
   council: Rules,
   add: fn([u8]) fails E,
 ) {
-  add(heading(held, council))
-  if damage is some(found) { add(damage_warning(found)) }
+  // Every question has one section, whose result is that of the last vote on it that closed.
+  claim if succeeds { question_section.calls.size == held.agenda.questions.size }
+  claim if succeeds {
+    every question in held.agenda.questions {
+      any emit(section, _) returned _ { gives_result(section, question, held, council) }
+    }
+  }
+
+  emit(heading(held, council), add)
+  if damage is some(found) { emit(damage_warning(found), add) }
 
   votes_by_question = held.votes.group_by(vote => vote.question)
   for question in held.agenda.questions {
     votes = votes_by_question.get(question.number) else []
-    add(question_section(question, votes, held, council))
-    if register is some(kept) and kept.corrected.has(question.number) { add(see_corrections) }
+    emit(question_section(question, votes, held, council), add)
+    if register is some(kept) and kept.corrected.has(question.number) { emit(see_corrections, add) }
   }
 
-  add(notes_section(held, council))
-  add(corrections_section(register, held, council))
+  emit(notes_section(held, council), add)
+  emit(corrections_section(register, held, council), add)
 }
+
+// A claim can't name a callback's calls, so the output goes through this.
+fn emit<E>(text: Str, add: fn([u8]) fails E) { add(text) }
 
 fn heading(held: Meeting, council: Rules) -> Text {
   began = held.began else return "{council.council}\n"
@@ -40,8 +51,29 @@ fn damage_warning(damage: Damage) -> Text {
     + "Later business is missing, and any vote below may have been taken again.\n"
 }
 
+// Says that a section is headed by a question's number, and ends with that question's result.
+spec fn gives_result(section: Str, question: Question, held: Meeting, council: Rules) -> Bool {
+  section.starts_with("\nQuestion {question.number}: ")
+    and section.ends_with("\n  Result: " + result_of(question, held, council) + "\n")
+}
+
+// The result comes from all of the meeting's votes, and the majority for the question's own kind.
+spec fn result_of(question: Question, held: Meeting, council: Rules) -> Str {
+  some(:closed(roll_call)) = meeting.deciding_vote(held.votes, question.number)?.ending
+    else return "NOT DECIDED, as no vote was completed"
+  majority = council.majorities.get(question.kind) else return ""  // Such a meeting is refused.
+  match tally.decide(roll_call, council.quorum, majority).outcome {
+    :carried => "CARRIED"
+    :lost => "LOST"
+    :no_quorum => "NOT DECIDED, as there was no quorum"
+  }
+}
+
 // Shows every vote on a question, and then the result that stands.
 fn question_section(question: Question, votes: [Vote], held: Meeting, council: Rules) -> Text {
+  proved require votes == held.votes.filter(vote => vote.question == question.number)
+  claim gives_result(result, question, held, council)
+
   majority = majority_for(question, council)
   form = if question.amends is some(amended) { "Amendment to question {amended}" } else { "Motion" }
   var text = "\nQuestion {question.number}: {printf.replace_control_chars(question.title)}\n"
@@ -50,7 +82,13 @@ fn question_section(question: Question, votes: [Vote], held: Meeting, council: R
 
   deciding_record = meeting.deciding_vote(votes, question.number)?.at
   var verdict: Str = "NOT DECIDED, as no vote was completed"
+  prove meeting.deciding_vote(votes, question.number)
+    == meeting.deciding_vote(held.votes, question.number)
   for index, vote in votes {
+    invariant text.starts_with("\nQuestion {question.number}: ")
+    invariant verdict == result_of(question, held, council)
+      or any later in votes[index..] { later.ending is :closed(_) }
+
     text.add("\n  Vote {index + 1}, ")
     match vote.ending {
       :abandoned => text.add("abandoned at {clock_time(vote.time)}\n")
