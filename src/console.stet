@@ -1,6 +1,7 @@
 // Reads the voting console's binary file, which FORMAT.md describes.
 import crc
 import cursor
+import ./layout
 
 const magic = "CVF1"
 
@@ -48,11 +49,42 @@ pub data Recording { records: List<Record>, damage: Damage? }
 
 pub data NotAConsoleFile {}
 
+// Says that the console could have written these records. It writes none after the adjournment.
+pub spec fn are_writable(records: [Record]) -> Bool {
+  every at, record in records {
+    layout.fits(record) and (record.event is not :adjourned or at == records.size - 1)
+  }
+}
+
 pub fn decode(file: [u8]) -> Recording {
+  claim never panics
+  claim succeeds == file.starts_with("CVF1")
+
+  // No record is made up, changed or skipped: writing them out again gives the start of the file.
+  claim if succeeds {
+    are_writable(result.records) and layout.file_of(result.records).is_prefix_of(file)
+  }
+
+  // A file is only taken as whole if that's all of it, and the last record is the adjournment.
+  claim if succeeds {
+    (result.damage is none)
+      == (layout.file_of(result.records) == file
+        and result.records.last()?.event is some(:adjourned))
+  }
+
+  claim if succeeds and result.damage is some(damage) {
+    damage.record_number == result.records.size + 1
+      and damage.offset == layout.file_of(result.records).size
+  }
+
   if not file.starts_with(magic) { fail NotAConsoleFile {} }
 
   var records = List<Record>(), offset: Size = magic.size, checksum: u32 = 0
   while not is_adjourned(records) {
+    invariant offset <= file.size and file[..offset] == layout.file_of(records)
+    invariant checksum == layout.checksum_of(records)
+    invariant are_writable(records)
+
     if offset == file.size { return damaged(records, offset, :unfinished) }
     frame = read_frame(file[offset..], checksum) catch flaw {
       return damaged(records, offset, flaw)
@@ -79,6 +111,16 @@ fn damaged(take records: List<Record>, offset: Size, flaw: Flaw) -> Recording {
 data Frame { record: Record, size: Size, checksum: u32 }
 
 fn read_frame(bytes: [u8], last_checksum: u32) -> Frame {
+  claim if succeeds { layout.fits(result.record) }
+  claim if succeeds {
+    result.checksum == crc.crc32_of(last_checksum, layout.fields_of(result.record))
+  }
+
+  claim if succeeds {
+    result.size <= bytes.size
+      and bytes[..result.size] == layout.frame_of(result.record, last_checksum)
+  }
+
   var input = cursor.new(bytes)
   {
     body_size = input.be16()
@@ -89,6 +131,13 @@ fn read_frame(bytes: [u8], last_checksum: u32) -> Frame {
     if input.be32() != checksum { fail Flaw.bad_checksum }
 
     event = read_event(code, body) catch cursor.Error(_) { fail Flaw.malformed }
+    spec end = 7 + Int(body_size)
+    proof layout.number_writes_back(bytes[..2], body.size)
+    proof layout.number_writes_back(bytes[3..7], time.seconds())
+    prove bytes[..end] == bytes[..2] + [code] + bytes[3..7] + body
+    prove bytes[..end] == layout.fields_of(Record { time, event })
+    proof layout.number_writes_back(bytes[end..end + 4], Int(checksum))
+    prove bytes[..end + 4] == bytes[..end] + bytes[end..end + 4]
     Frame { record: Record { time, event }, size: input.position(), checksum }
   } catch cursor.Error(_) {
     fail Flaw.cut_short
@@ -96,6 +145,12 @@ fn read_frame(bytes: [u8], last_checksum: u32) -> Frame {
 }
 
 fn read_event(code: u8, bytes: [u8]) -> Event {
+  claim if succeeds {
+    code == layout.code_of(result)
+      and bytes == layout.body_of(result)
+      and layout.has_short_kind(result)
+  }
+
   var body = cursor.new(bytes)
   event: Event = match code {
     1 => :card_inserted(Seat(body.be16()), Card(body.be32()))
@@ -123,6 +178,8 @@ table button_of(code: u8) -> Button? {
 }
 
 fn read_question(edit body: cursor.Cursor, is_amendment: Bool) -> Question {
+  claim if succeeds { old body.rest == layout.question_bytes(result) }
+
   number = QuestionNumber(body.be16())
   amends: QuestionNumber? = if is_amendment { QuestionNumber(body.be16()) } else { none }
   kind_size = body.u8()
