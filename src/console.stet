@@ -58,6 +58,7 @@ pub spec fn are_writable(records: [Record]) -> Bool {
 
 pub fn decode(file: [u8]) -> Recording {
   claim never panics
+  claim terminates
   claim succeeds == file.starts_with("CVF1")
 
   // No record is made up, changed or skipped: writing them out again gives the start of the file.
@@ -77,6 +78,13 @@ pub fn decode(file: [u8]) -> Recording {
       and damage.offset == layout.file_of(result.records).size
   }
 
+  // Every intact record before the damage is read, whatever follows it.
+  claim every written: List<Record> {
+    if are_writable(written) and layout.file_of(written).is_prefix_of(file) {
+      succeeds and written.is_prefix_of(result.records)
+    }
+  }
+
   if not file.starts_with(magic) { fail NotAConsoleFile {} }
 
   var records = List<Record>(), offset: Size = magic.size, checksum: u32 = 0
@@ -84,6 +92,22 @@ pub fn decode(file: [u8]) -> Recording {
     invariant offset <= file.size and file[..offset] == layout.file_of(records)
     invariant checksum == layout.checksum_of(records)
     invariant are_writable(records)
+    invariant every written: List<Record> {
+      if are_writable(written) and layout.file_of(written).is_prefix_of(file) {
+        written.is_prefix_of(records) or records.is_prefix_of(written)
+      }
+    }
+
+    prove every written: List<Record> {
+      if are_writable(written)
+          and layout.file_of(written).is_prefix_of(file)
+          and written.size > records.size {
+        layout.fits(written[records.size])
+          and layout.frame_of(written[records.size], checksum).is_prefix_of(file[offset..])
+      }
+    } by {
+      layout.frame_comes_next(written, records.size, file)
+    }
 
     if offset == file.size { return damaged(records, offset, :unfinished) }
     frame = read_frame(file[offset..], checksum) catch flaw {
@@ -97,6 +121,21 @@ pub fn decode(file: [u8]) -> Recording {
 
   if offset < file.size { return damaged(records, offset, :overrun) }
   Recording { records, damage: none }
+}
+
+// Whatever the console writes, up to an adjournment, is read back in full.
+pub proof fn a_whole_file_reads_back(records: [Record], file: [u8]) {
+  require are_writable(records) and records.last()?.event is some(:adjourned)
+  require file == layout.file_of(records)
+
+  claim decode(file).records == records and decode(file).damage is none
+}
+
+// A whole file is no longer taken as whole once it's been cut anywhere, or added to.
+pub proof fn a_cut_is_noticed(file: [u8], size: Size) {
+  require 4 <= size < file.size and file.starts_with("CVF1")
+
+  claim decode(file).damage is not none or decode(file[..size]).damage is not none
 }
 
 fn is_adjourned(records: [Record]) -> Bool {
@@ -119,6 +158,12 @@ fn read_frame(bytes: [u8], last_checksum: u32) -> Frame {
   claim if succeeds {
     result.size <= bytes.size
       and bytes[..result.size] == layout.frame_of(result.record, last_checksum)
+  }
+
+  claim every record: Record {
+    if layout.fits(record) and layout.frame_of(record, last_checksum).is_prefix_of(bytes) {
+      succeeds and result.record == record
+    }
   }
 
   var input = cursor.new(bytes)
@@ -151,6 +196,14 @@ fn read_event(code: u8, bytes: [u8]) -> Event {
       and layout.has_short_kind(result)
   }
 
+  claim every written: Event {
+    if code == layout.code_of(written)
+        and bytes == layout.body_of(written)
+        and layout.has_short_kind(written) {
+      succeeds and result == written
+    }
+  }
+
   var body = cursor.new(bytes)
   event: Event = match code {
     1 => :card_inserted(Seat(body.be16()), Card(body.be32()))
@@ -179,6 +232,13 @@ table button_of(code: u8) -> Button? {
 
 fn read_question(edit body: cursor.Cursor, is_amendment: Bool) -> Question {
   claim if succeeds { old body.rest == layout.question_bytes(result) }
+  claim every question: Question {
+    if old body.rest == layout.question_bytes(question)
+        and is_amendment == (question.amends is not none)
+        and question.kind.size < 256 {
+      succeeds and result == question
+    }
+  }
 
   number = QuestionNumber(body.be16())
   amends: QuestionNumber? = if is_amendment { QuestionNumber(body.be16()) } else { none }

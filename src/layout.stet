@@ -83,3 +83,19 @@ pub proof fn number_writes_back(field: [u8], number: Int) {
 
   big_endian_order(field, big_endian_bytes(number, field.size))
 }
+
+proof fn file_only_grows(records: [Record], count: Int) {
+  require 0 <= count <= records.size
+  claim file_of(records[..count]).is_prefix_of(file_of(records))
+
+  if count < records.size { file_only_grows(records[..records.size - 1], count) }
+}
+
+pub proof fn frame_comes_next(records: [Record], at: Int, file: [u8]) {
+  require 0 <= at < records.size and file_of(records).is_prefix_of(file)
+  claim (file_of(records[..at]) + frame_of(records[at], checksum_of(records[..at]))).is_prefix_of(
+    file
+  )
+
+  file_only_grows(records, at + 1)
+}
