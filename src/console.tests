@@ -62,6 +62,70 @@ test "a flipped bit anywhere is noticed" {
   }
 }
 
+type Business = List<Event> where it.size <= 8
+type Mask = u8 where it > 0
+
+// Returns a meeting that the console could record, which has one adjournment and no overlong kind.
+fn recordable(business: [Event]) -> List<Event> {
+  var events = business.filter(event => event is not :adjourned)
+  for edit event in events {
+    if edit event is :moved(question) { question.kind = copy question.kind.first_bytes(255) }
+  }
+
+  events + [:adjourned]
+}
+
+// Returns where each record starts, and then where the last one ends.
+fn boundaries(events: [Event]) -> List<Size> {
+  List.filled_by(events.size + 1, count => Size(console_file(events[..count]).size))
+}
+
+test "any file that's cut keeps just its whole records, and says where it stops" (
+  business: Business,
+) {
+  events = recordable(business)
+  (file, starts) = (console_file(events), boundaries(events))
+  expect decode(file) == Recording { records: timed(events), damage: none }
+  for count in 0..events.size {
+    for size in starts[count]..starts[count + 1] {
+      flaw: Flaw = if size == starts[count] { :unfinished } else { :cut_short }
+      expect decode(file[..size]) == Recording {
+        records: timed(events[..count]),
+        damage: Damage { record_number: count + 1, offset: starts[count], flaw },
+      }
+    }
+  }
+}
+
+test "any file with a changed byte stops at that byte's record" (business: Business, mask: Mask) {
+  events = recordable(business)
+  starts = boundaries(events)
+  var file = console_file(events)
+  for count in 0..events.size {
+    for at in starts[count]..starts[count + 1] {
+      file[at] ^= mask
+      recording = decode(file)
+      file[at] ^= mask
+      expect recording.records == timed(events[..count])
+      expect recording.damage?.offset == starts[count]
+    }
+  }
+}
+
+test "any file stops where a record was lost, repeated or swapped" (business: Business) {
+  events = recordable(business)
+  (file, starts) = (console_file(events), boundaries(events))
+  for count in 0..events.size - 1 {
+    (start, middle, end) = (starts[count], starts[count + 1], starts[count + 2])
+    lost = concat([file[..start], file[middle..]])
+    repeated = concat([file[..middle], file[start..]])
+    swapped = concat([file[..start], file[middle..end], file[start..middle], file[end..]])
+    expect decode(lost).damage?.offset == start
+    expect decode(repeated).damage?.offset == middle
+    expect decode(swapped).damage?.offset == start
+  }
+}
+
 test "a whole record that's lost, repeated or moved is noticed" {
   file = console_file([press(1, :yes), press(1, :no), :adjourned])
   (yes, no, end) = (file[4..18], file[18..32], file[32..])
