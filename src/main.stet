@@ -12,6 +12,17 @@ import ./report
 import ./rules { Line, Rules }
 import ./tally { Position }
 
+// A report is of the meeting and the rules that were read, and is told of any damage.
+claim before report.write(held, damage, _, council, _) {
+  last read_meeting(_, used, _) returned source
+    and identical(source.held, held)
+    and source.damage == damage
+    and identical(used, council)
+}
+
+// No file is changed, except to add a correction.
+claim never uses files except [files.read, add_correction]
+
 // Turns a council chamber's button records into named roll calls.
 type Command =
   | report(meeting: cli.File, ReportOptions)    // print the roll calls
@@ -69,6 +80,14 @@ fn read_rules(file: cli.File) -> Rules {
 data MeetingFile { held: Meeting, damage: console.Damage?, digest: Text }
 
 fn read_meeting(file: cli.File, council: Rules, salvage: Bool) -> MeetingFile {
+  claim if succeeds { salvage or result.damage is none }
+  claim if succeeds {
+    any read_input(_) returned contents {
+      console.decode(contents).damage == result.damage
+        and identical(meeting.reconstruct(console.decode(contents).records, council), result.held)
+    }
+  }
+
   contents = read_input(file)
   recording = decode_meeting(file, contents)
   if recording.damage is some(damage) and not salvage {
@@ -103,6 +122,8 @@ fn list_records(file: cli.File) {
 }
 
 fn print_report(file: cli.File, options: ReportOptions) {
+  claim before report.write(_, damage, _, _, _) { options.salvage or damage is none }
+
   council = read_rules(options.rules)
   source = read_meeting(file, council, options.salvage)
   register: Register? = if options.corrections is some(named) {
@@ -119,6 +140,9 @@ fn print_report(file: cli.File, options: ReportOptions) {
 }
 
 fn add_correction(file: cli.File, options: CorrectOptions) {
+  claim never uses files except [files.read, io.update]
+  claim io.update.calls.size <= 1
+
   council = read_rules(options.rules)
   source = read_meeting(file, council, options.salvage)
   correction = Correction {
@@ -133,6 +157,8 @@ fn add_correction(file: cli.File, options: CorrectOptions) {
 
   var confirmation = ""
   io.update(options.corrections.path(), saved => {
+    claim if succeeds and saved is some(kept) { kept.is_prefix_of(result) }
+
     earlier = saved else []
     register = load_corrections(options.corrections, earlier, source, council)
     receipt = register.review(correction, source.held, council.members) catch e {
@@ -150,6 +176,11 @@ fn add_correction(file: cli.File, options: CorrectOptions) {
 }
 
 fn run(command: Command) {
+  // Only `correct --salvage` can succeed on a damaged file.
+  claim if succeeds and not (command is :correct(_, options) and options.salvage) {
+    every console.decode(_) returned recording { recording.damage is none }
+  }
+
   match command {
     :report(file, options) => print_report(file, options)
     :correct(file, options) => add_correction(file, options)
@@ -158,6 +189,8 @@ fn run(command: Command) {
 }
 
 fn main() -> u8 {
+  claim result != 0 or run never failed
+
   command = cli.read<Command>("rollcall") catch e { return cli.report(e) }
   run(command) catch failure {
     return io.report(failure.exit.code, "rollcall: {system.unquoted_line(failure.message)}")

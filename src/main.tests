@@ -170,8 +170,8 @@ test "a salvaged report says that it's incomplete" with scenarios {
 
 const corrected_report = "report meeting --rules rules --corrections log"
 
-fn correct(member: Str, to: Str, clerk: Str = "Jo", file: Str = "log") -> Text {
-  "correct meeting --rules rules --corrections {file} --question 1 "
+fn correct(member: Str, to: Str, clerk: Str = "Jo", file: Str = "log", question: Int = 1) -> Text {
+  "correct meeting --rules rules --corrections {file} --question {question} "
     + "--member '{member}' --to {to} --clerk '{clerk}' --reason 'Wrong button'"
 }
 
@@ -214,6 +214,46 @@ test "a correction that's refused saves nothing" with scenarios {
     expect run_command(correct("Zed", "no")) == failed(1, "no member is named Zed")
     expect run_command(correct("Dev Patel", "no", clerk: " ")).exit_code == 2
     expect run_command(corrected_report) == failed(2, "log: no such file or folder")
+  })
+}
+
+test "a damaged file is only corrected with --salvage, and its report stays incomplete"
+    with scenarios {
+  with_tool(() => {
+    // The second vote on question 1 is lost, so the correction is to the first.
+    write_file("meeting", example_meeting[..example_meeting.size - 12])
+    expect run_command(correct("Dev Patel", "yes")) == failed(
+      1,
+      "meeting: record 37, at byte 608: the file ends inside this record (--salvage reads what comes before it)",
+    )
+    expect read_file_bytes("log") is none
+    expect run_command(correct("Dev Patel", "yes") + " --salvage")
+      == printed("Correction 1 is recorded.\n")
+    expect run_command(corrected_report).exit_code == 1
+
+    salvaged = run_command("{corrected_report} --salvage")
+    expect salvaged.exit_code == 4
+    expect salvaged.stdout.lines()[2].starts_with("INCOMPLETE: this report stops at record 37,")
+    expect salvaged.stdout.contains(`Question 1: Dev Patel, from "absent" to "yes"`)
+    expect salvaged.stdout.ends_with("The result would be: CARRIED\n")
+
+    // If the whole file turns up, that correction mustn't move to the second vote.
+    write_file("meeting", example_meeting)
+    expect run_command(corrected_report)
+      == failed(1, "log: correction 1: it was made for another console file")
+  })
+}
+
+test "a vote that closed after the damage can't be corrected" with scenarios {
+  with_tool(() => {
+    var scratched = copy example_meeting
+    scratched[420] ^= 1  // This is during the first vote on question 1, after question 2's.
+    write_file("meeting", scratched)
+    expect run_command(correct("Dev Patel", "yes") + " --salvage")
+      == failed(1, "no vote on question 1 was completed")
+    expect run_command(correct("Dev Patel", "yes", question: 2) + " --salvage")
+      == printed("Correction 1 is recorded.\n")
+    expect read_file_bytes("meeting") == scratched
   })
 }
 

@@ -24,6 +24,11 @@ pub fn write<E>(
     }
   }
 
+  // No question of a damaged file is shown until the warning has been.
+  claim before question_section(_, _, _, _) {
+    damage is none or any emit(warning, _) returned _ { warning.starts_with("\nINCOMPLETE") }
+  }
+
   emit(heading(held, council), add)
   if damage is some(found) { emit(damage_warning(found), add) }
 
