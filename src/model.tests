@@ -1,0 +1,314 @@
+// A plain model of a meeting, which works out its whole report without any of the program's logic.
+import ./console { Button, Event }
+import ./fixtures { abandon, close, declare, leave, open, press, sit }
+
+const initials: List<Text> = ["A", "B", "C", "D"]
+
+// The questions' numbers, in the order that they're moved
+const numbers: List<u16> = [7, 0, 65_535, 2]
+
+pub type Index = Int where 0 <= it <= 3  // A member's or a question's place in those lists
+pub type Slot = u16 where it <= 5  // A seat or a card. Nobody holds card 4, and 5 is A's spare.
+
+pub table Share   | is_strict: Bool | above: Int | below: Int {
+  over_half       | true            | 1          | 2
+  half            | false           | 1          | 2
+  two_thirds      | false           | 2          | 3
+  over_two_thirds | true            | 2          | 3
+  a_third         | false           | 1          | 3
+  everyone        | false           | 1          | 1
+  nobody          | false           | 0          | 1
+}
+
+pub table Base     | words: Str {
+  votes_cast       | "votes cast"
+  present          | "members present and not recused"
+  eligible_members | "members not recused"
+  all_members      | "members"
+}
+
+// A question amends the one that was moved `back` places before it, if there is one.
+pub data Item { back: Index, share: Share, base: Base }
+pub data Setup { quorum: Share, counts_recused: Bool, items: [Item; 4] }
+
+pub type Act =
+  | sits(seat: Slot, card: Slot)
+  | leaves(Slot)
+  | presses(Slot, Button)
+  | declares(card: Slot, question: Index)
+
+// Four seats' buttons are pressed as voting opens, so that many votes are close ones.
+pub data Round {
+  question: Index,
+  buttons: [Button; 4],
+  during: List<Act>,
+  is_abandoned: Bool,
+  afterward: List<Act>,
+}
+
+data Person { seat: Slot?, press: Button? = none, conflicts: List<Index> = [] }
+
+// A vote that didn't close has no stances.
+data Poll { question: Index, ending: Text, stances: List<Text> = [] }
+
+pub type Model {
+  setup: Setup,
+  pub readonly events: List<Event> = [],
+  people: List<Person>,
+  moved_count: Size = 0,
+  voting_on: Index? = none,
+  polls: List<Poll> = [],
+  notes: Text = "",
+}
+
+// ## The rules
+
+fn Share.words(self) -> Text {
+  "{if @is_strict { "more than" } else { "at least" }} {@above}/{@below}"
+}
+
+fn Share.needed(self, total: Int) -> Int {
+  var count = 0
+  while count * @below < total * @above or (@is_strict and count * @below == total * @above) {
+    count += 1
+  }
+
+  count
+}
+
+pub fn Setup.rules_file(self) -> Text {
+  majorities = List.filled_by(4, at => {
+    item = @items[at]
+    "\"kind {at}\": \{\"needs\": \"{item.share.words()}\", \"of\": \"{item.base.name}\"}"
+  })
+
+  """
+    \{"council": "Four",
+     "members": [\{"name": "A", "cards": [0, 5]}, \{"name": "B", "cards": [1]},
+                 \{"name": "C", "cards": [2]}, \{"name": "D", "cards": [3]}],
+     "quorum": \{"needs": "{@quorum.words()}", "counts_recused": {@counts_recused}},
+     "majorities": \{{majorities.join(", ")}}}
+    """
+}
+
+fn Setup.parent(self, question: Index) -> Index? {
+  back = @items[question].back
+  if back == 0 { none } else { Index.of(question - back) }
+}
+
+table owner(card: Slot) -> Index? {
+  0 or 5 => 0
+  1      => 1
+  2      => 2
+  3      => 3
+  else   => none
+}
+
+// ## The meeting
+
+// With `is_cut_off`, the meeting is adjourned during its last vote.
+pub fn Model.new(setup: Setup, rounds: [Round], is_cut_off: Bool) -> Model {
+  var model = Model { setup, people: List.filled(4, Person { seat: none }) }
+  for seat in 0..4 { model.act(:sits(u16(seat), u16(seat))) }
+  for at, round in rounds { model.hold(round, is_cut_off and at == rounds.size - 1) }
+  model.move_up_to(3)
+  model.events.push(:adjourned)
+  if model.voting_on is some(question) {
+    model.polls.push(Poll {
+      question,
+      ending: "still open when the records end at {model.clock()}",
+    })
+  }
+
+  model
+}
+
+fn Model.move_up_to(edit self, last: Index) {
+  while @moved_count <= last {
+    at = Index(@moved_count)
+    @events.push(:moved(console.Question {
+      number: console.QuestionNumber(numbers[at]),
+      amends: @setup.parent(at).map(parent => console.QuestionNumber(numbers[parent])),
+      kind: "kind {at}",
+      title: "Title {at}",
+    }))
+
+    @moved_count += 1
+  }
+}
+
+fn Model.hold(edit self, round: Round, is_cut_off: Bool) {
+  question = round.question
+  @move_up_to(question)
+  @events.push(open(numbers[question]))
+  @voting_on = question
+  for edit person in @people { person.press = none }
+  for seat, button in round.buttons { @act(:presses(u16(seat), button)) }
+  for act in round.during { @act(act) }
+  if is_cut_off { return }
+
+  if round.is_abandoned {
+    @events.push(abandon(numbers[question]))
+    @polls.push(Poll { question, ending: "abandoned at {@clock()}" })
+  } else {
+    @close_vote(question)
+  }
+
+  @voting_on = none
+  for act in round.afterward { @act(act) }
+}
+
+fn Model.close_vote(edit self, question: Index) {
+  @events.push(close(numbers[question]))
+  stances = @people.map(person => @stance(person, question))
+  @polls.push(Poll { question, ending: "closed at {@clock()}", stances })
+  for at, name in initials {
+    if stances[at].starts_with("recused") and @people[at].press is not none {
+      @note("Not counted: a press on question {numbers[question]} by {name}, who is recused")
+    }
+  }
+}
+
+fn Model.act(edit self, act: Act) {
+  match act {
+    :sits(seat, card) => {
+      @events.push(sit(seat, card))
+      @vacate(seat)
+      if owner(card) is some(member) {
+        @people[member].seat = seat
+      } else {
+        @note("Card {card} in seat {seat} belongs to no member")
+      }
+    }
+    :leaves(seat) => {
+      @events.push(leave(seat))
+      @vacate(seat)
+    }
+    :presses(seat, button) => {
+      @events.push(press(seat, button))
+      question = @voting_on
+        else return @note("Not counted: {button.name} from seat {seat}, with no vote open")
+      member = @people.find_where(person => person.seat == seat) else return @note(
+        "Not counted: {button.name} on question {numbers[question]} from seat {seat}, with no identified member"
+      )
+      @people[member].press = button
+    }
+    :declares(card, question) => {
+      @events.push(declare(card, numbers[question]))
+      member = owner(card) else return @note(
+        "Not applied: a conflict on question {numbers[question]} for card {card}, which belongs to no member"
+      )
+      @people[member].conflicts.push(question)
+      @note("{initials[member]} declared a conflict on question {numbers[question]}")
+    }
+  }
+}
+
+fn Model.vacate(edit self, seat: Slot) {
+  for edit person in @people {
+    if person.seat == seat { person.seat = none }
+  }
+}
+
+fn Model.has_conflict(self, person: Person, question: Index) -> Bool {
+  person.conflicts.has(question)
+    or (@setup.parent(question) is some(parent) and @has_conflict(person, parent))
+}
+
+fn Model.stance(self, person: Person, question: Index) -> Text {
+  if @has_conflict(person, question) {
+    return if person.seat is none { "recused and absent" } else { "recused" }
+  }
+
+  person.press?.name else if person.seat is none { "absent" } else { "not voting" }
+}
+
+// Returns the time of the latest event. They're ten seconds apart, from 19:00.
+fn Model.clock(self) -> Text {
+  seconds = 19 * 3600 + 10 * (@events.size - 1)
+  [seconds / 3600 % 24, seconds / 60 % 60, seconds % 60].map(part => part.zero_pad(2)).join(":")
+}
+
+fn Model.note(edit self, words: Str) {
+  @notes.add("  {@clock()}  {words} (record {@events.size})\n")
+}
+
+// ## The report
+
+pub fn Model.report(self) -> Text {
+  var text = "Four, meeting of 2027-01-05\n"
+  for question in 0..4 { text.add(@section(question)) }
+  if not @notes.is_empty() { text.add("\nNotes\n{@notes}") }
+  text + "\nNo file of corrections was given.\n"
+}
+
+fn Model.section(self, question: Index) -> Text {
+  item = @setup.items[question]
+  form = if @setup.parent(question) is some(parent) {
+    "Amendment to question {numbers[parent]}"
+  } else {
+    "Motion"
+  }
+
+  var text = "\nQuestion {numbers[question]}: Title {question}\n"
+  text.add("  {form} (kind {question}), needing {item.share.words()} of the {item.base.words}\n")
+
+  polls = @polls.filter(poll => poll.question == question)
+  var verdict = "NOT DECIDED, as no vote was completed"
+  for at, poll in polls {
+    text.add("\n  Vote {at + 1}, {poll.ending}")
+    if poll.stances.is_empty() {
+      text.add("\n")
+      continue
+    }
+
+    is_replaced = polls[at + 1..].any(later => not later.stances.is_empty())
+    text.add(if is_replaced { ", REPLACED by a later vote\n" } else { "\n" })
+    for member, name in initials { text.add("    {name}  {poll.stances[member]}\n") }
+    (figures, outcome) = @setup.count(poll.stances, item)
+    text.add(figures)
+    verdict = outcome
+    if not is_replaced { text.add(@late_conflicts(poll)) }
+  }
+
+  text + "\n  Result: {verdict}\n"
+}
+
+fn Model.late_conflicts(self, poll: Poll) -> Text {
+  var text = ""
+  for member, person in @people {
+    if @has_conflict(person, poll.question) and not poll.stances[member].starts_with("recused") {
+      text.add("    {initials[member]} declared a conflict only after this vote closed\n")
+    }
+  }
+
+  text
+}
+
+// Returns the Count, Quorum and Majority lines, and the result.
+fn Setup.count(self, stances: [Text], item: Item) -> (Text, Text) {
+  var totals = Map<Text, Int>(), shown = List<Text>()
+  for at, stance in [
+    "yes", "no", "abstain", "not voting", "recused", "recused and absent", "absent",
+  ] {
+    totals[stance] = stances.count(each => each == stance)
+    if at < 3 or totals[stance] > 0 { shown.push("{totals[stance]} {stance}") }
+  }
+
+  ayes = totals["yes"]
+  taking_part = ayes + totals["no"] + totals["abstain"] + totals["not voting"]
+  attending = taking_part + if @counts_recused { totals["recused"] } else { 0 }
+  base = match item.base {
+    :votes_cast => ayes + totals["no"]
+    :present => taking_part
+    :eligible_members => taking_part + totals["absent"]
+    :all_members => 4
+  }
+
+  (quorum, majority) = (@quorum.needed(4), max(item.share.needed(base), 1))
+  figures = "    Count: {shown.join(", ")}\n"
+    + "    Quorum: {attending} of 4, with {quorum} needed\n"
+    + "    Majority: {ayes} of {base}, with {majority} needed\n"
+  if attending < quorum { return (figures, "NOT DECIDED, as there was no quorum") }
+  (figures, if ayes >= majority { "CARRIED" } else { "LOST" })
+}
