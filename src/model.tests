@@ -1,11 +1,12 @@
 // A plain model of a meeting, which works out its whole report without any of the program's logic.
 import ./console { Button, Event }
 import ./fixtures { abandon, close, declare, leave, open, press, sit }
+import ./tally { Position }
 
-const initials: List<Text> = ["A", "B", "C", "D"]
+pub const initials: List<Text> = ["A", "B", "C", "D"]
 
 // The questions' numbers, in the order that they're moved
-const numbers: List<u16> = [7, 0, 65_535, 2]
+pub const numbers: List<u16> = [7, 0, 65_535, 2]
 
 pub type Index = Int where 0 <= it <= 3  // A member's or a question's place in those lists
 pub type Slot = u16 where it <= 5  // A seat or a card. Nobody holds card 4, and 5 is A's spare.
@@ -46,19 +47,31 @@ pub data Round {
   afterward: List<Act>,
 }
 
+pub type Clerk = jo | sam
+pub type Reason = slipped | misheard
+
+pub data Request {
+  question: Index,
+  member: Index,
+  position: Position,
+  clerk: Clerk,
+  reason: Reason,
+}
+
 data Person { seat: Slot?, press: Button? = none, conflicts: List<Index> = [] }
 
 // A vote that didn't close has no stances.
 data Poll { question: Index, ending: Text, stances: List<Text> = [] }
 
 pub type Model {
-  setup: Setup,
+  pub readonly setup: Setup,
   pub readonly events: List<Event> = [],
   people: List<Person>,
   moved_count: Size = 0,
   voting_on: Index? = none,
   polls: List<Poll> = [],
   notes: Text = "",
+  granted: List<Request> = [],
 }
 
 // ## The rules
@@ -233,13 +246,76 @@ fn Model.note(edit self, words: Str) {
   @notes.add("  {@clock()}  {words} (record {@events.size})\n")
 }
 
+// ## The corrections
+
+// Returns "refused", or "added" or "repeats" and the correction's number.
+pub fn Model.correct(edit self, request: Request) -> Text {
+  stances = @corrected(request.question, @granted) else return "refused"
+  if stances[request.member] != request.stance() {
+    @granted.push(request)
+    return "added {@granted.size}"
+  }
+
+  latest = @granted.find_last_where(
+    each => each.question == request.question and each.member == request.member
+  )
+  if latest is some(at) and @granted[at] == request { "repeats {at + 1}" } else { "refused" }
+}
+
+fn Model.corrected(self, question: Index, requests: [Request]) -> List<Text>? {
+  poll = try @polls.last_where(each => each.question == question and not each.stances.is_empty())
+  var stances = copy poll.stances
+  for request in requests {
+    if request.question == question { stances[request.member] = request.stance() }
+  }
+
+  stances
+}
+
+fn Request.stance(self) -> Text {
+  match @position {
+    :not_voting => "not voting"
+    :recused_absent => "recused and absent"
+    else => @position.name
+  }
+}
+
 // ## The report
 
 pub fn Model.report(self) -> Text {
   var text = "Four, meeting of 2027-01-05\n"
-  for question in 0..4 { text.add(@section(question)) }
+  for question in 0..4 {
+    text.add(@section(question))
+    if @granted.any(request => request.question == question) {
+      text.add("  A clerk has corrected this roll call. See the corrections below.\n")
+    }
+  }
+
   if not @notes.is_empty() { text.add("\nNotes\n{@notes}") }
-  text + "\nNo file of corrections was given.\n"
+  text + @corrections()
+}
+
+fn Model.corrections(self) -> Text {
+  if @granted.is_empty() { return "\nThere are no corrections.\n" }
+
+  var text = "\nCorrections\n", questions = List<Index>()
+  for at, request in @granted {
+    before = @corrected(request.question, @granted[..at]) else panic("it was granted")
+    text.add("\n  Correction {at + 1}, by {request.clerk.name} on 1970-01-01 at 00:00:00 UTC\n")
+    text.add("    Question {numbers[request.question]}: {initials[request.member]}, ")
+    text.add("from \"{before[request.member]}\" to \"{request.stance()}\"\n")
+    text.add("    Reason: {request.reason.name}\n")
+    questions.push_unique(request.question)
+  }
+
+  for question in questions {
+    stances = @corrected(question, @granted) else panic("it was granted")
+    (figures, outcome) = @setup.count(stances, @setup.items[question])
+    text.add("\n  Question {numbers[question]}, as corrected\n{figures}")
+    text.add("    The result would be: {outcome}\n")
+  }
+
+  text
 }
 
 fn Model.section(self, question: Index) -> Text {

@@ -1,7 +1,8 @@
-// Takes generated meetings and rules from their files to the printed report, and compares all of it
-// with a plain model's.
+// Takes generated meetings, rules and corrections from their files to the printed report, and
+// compares all of it with a plain model's.
+import ./corrections { Correction }
 import ./fixtures { console_file }
-import ./model { Model, Round, Setup }
+import ./model { Model, Request, Round, Setup }
 
 // When a vote closes on several recused members' presses, their notes may come in any order. So
 // this sorts those that end with the same record number.
@@ -13,15 +14,57 @@ fn comparable(report: Str) -> Text {
     .join("\n")
 }
 
+fn correction_for(request: Request) -> Correction {
+  Correction {
+    meeting_sha256: "abc",
+    recorded_at: Moment.epoch(),
+    clerk: request.clerk.name,
+    reason: request.reason.name,
+    question: console.QuestionNumber(model.numbers[request.question]),
+    member: model.initials[request.member].lower_ascii(),
+    position: request.position,
+  }
+}
+
+fn submit(edit file: List<u8>, correction: Correction, held: Meeting, council: Rules) -> Text {
+  register = corrections.load(file, "abc", held, council.members)
+  receipt = register.review(correction, held, council.members) catch _ { return "refused" }
+  if not receipt.is_new { return "repeats {receipt.number}" }
+
+  file = corrections.appended(file, correction)
+  "added {receipt.number}"
+}
+
+fn expect_agreement(take plain: Model, requests: [Request]) {
+  council = rules.parse(plain.setup.rules_file())
+  held = meeting.reconstruct(console.decode(console_file(plain.events)).records, council)
+  var file = List<u8>(), output = ""
+  for request in requests {
+    answer = submit(edit file, correction_for(request), held, council)
+    expected = plain.correct(request)
+    expect answer == expected
+  }
+
+  register = corrections.load(file, "abc", held, council.members)
+  write(held, none, register, council, piece => output.add(piece.utf8_lossy()))
+  expect comparable(output) == comparable(plain.report())
+}
+
 test "the whole report matches a plain model" (
   setup: Setup,
   rounds: List<Round>,
   is_cut_off: Bool,
 ) {
-  plain = Model(setup, rounds, is_cut_off)
-  council = rules.parse(setup.rules_file())
-  held = meeting.reconstruct(console.decode(console_file(plain.events)).records, council)
-  var output = ""
-  write(held, none, none, council, piece => output.add(piece.utf8_lossy()))
-  expect comparable(output) == comparable(plain.report())
+  expect_agreement(Model(setup, rounds, is_cut_off), [])
+}
+
+// Each one reads the whole file again, so a long list would be slow.
+type Requests = List<Request> where it.size <= 8
+
+test "corrections match a plain model, even if they're all sent twice" (
+  setup: Setup,
+  rounds: [Round; 4],
+  requests: Requests,
+) {
+  expect_agreement(Model(setup, rounds, false), requests + requests)
 }
