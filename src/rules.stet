@@ -42,22 +42,46 @@ Rules is Json
 
 pub data InvalidRules { reason: Text }
 
+// Says that no card or name could stand for two members.
+pub spec fn are_distinct(members: [Member]) -> Bool {
+  every later in 0..members.size {
+    every earlier in 0..later {
+      unicode.name_key(members[earlier].name) != unicode.name_key(members[later].name)
+        and every card in members[later].cards { not members[earlier].cards.has(card) }
+    }
+  }
+}
+
 pub fn parse(file: [u8]) -> Rules {
+  claim if succeeds { result.members.size > 0 and are_distinct(result.members) }
+
   rules = json.decode_strict<Rules>(file) catch e { fail InvalidRules { reason: "{e}" } }
   check_members(rules.members)
   rules
 }
 
 fn check_members(members: [Member]) {
+  claim if succeeds { are_distinct(members) }
+
   if members.is_empty() { fail InvalidRules { reason: "the council has no members" } }
 
   var names = Set<Text>(), cards = Set<Card>()
-  for member in members {
+  for at, member in members {
+    invariant are_distinct(members[..at])
+    invariant every seen in members[..at] {
+      names.has(unicode.name_key(seen.name)) and every card in seen.cards { cards.has(card) }
+    }
+
     if not names.add(unicode.name_key(member.name)) {
       fail InvalidRules { reason: "two members are named {member.name}" }
     }
 
-    for card in member.cards {
+    for done, card in member.cards {
+      invariant every own in member.cards[..done] { cards.has(own) }
+      invariant every seen in members[..at] {
+        every other in seen.cards { cards.has(other) and not member.cards[..done].has(other) }
+      }
+
       if not cards.add(card) { fail InvalidRules { reason: "card {card} is listed twice" } }
     }
   }
