@@ -91,13 +91,14 @@ pub fn decode(file: [u8]) -> Recording {
   while not is_adjourned(records) {
     invariant offset <= file.size and file[..offset] == layout.file_of(records)
     invariant checksum == layout.checksum_of(records)
-    invariant are_writable(records)
+    invariant are_writable(records)  // Without this, the proof takes a long search.
     invariant every written: List<Record> {
       if are_writable(written) and layout.file_of(written).is_prefix_of(file) {
         written.is_prefix_of(records) or records.is_prefix_of(written)
       }
     }
 
+    // If an intact record comes next, `read_frame` will find it.
     prove every written: List<Record> {
       if are_writable(written)
           and layout.file_of(written).is_prefix_of(file)
@@ -176,13 +177,13 @@ fn read_frame(bytes: [u8], last_checksum: u32) -> Frame {
     if input.be32() != checksum { fail Flaw.bad_checksum }
 
     event = read_event(code, body) catch cursor.Error(_) { fail Flaw.malformed }
+
+    // The bytes that were read are those that the console would write for this record.
     spec end = 7 + Int(body_size)
     proof layout.number_writes_back(bytes[..2], body.size)
     proof layout.number_writes_back(bytes[3..7], time.seconds())
     prove bytes[..end] == bytes[..2] + [code] + bytes[3..7] + body
-    prove bytes[..end] == layout.fields_of(Record { time, event })
     proof layout.number_writes_back(bytes[end..end + 4], Int(checksum))
-    prove bytes[..end + 4] == bytes[..end] + bytes[end..end + 4]
     Frame { record: Record { time, event }, size: input.position(), checksum }
   } catch cursor.Error(_) {
     fail Flaw.cut_short

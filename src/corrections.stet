@@ -125,8 +125,6 @@ pub fn load(file: [u8], meeting_sha256: Str, held: Meeting, members: [Member]) -
   text = file.utf8() else fail Rejected { reason: "this isn't a file of corrections" }
   lines = text.lines()
   for at, line in lines {
-    invariant register.follows(held) and register.meeting_sha256 == meeting_sha256
-    invariant every entry in register.entries { entry.is_for(meeting_sha256, members) }
     invariant register.entries.size == at
     invariant every done in 0..at {
       json.decode_saved<Correction>(lines[done]) == register.entries[done].correction

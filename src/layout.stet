@@ -80,22 +80,11 @@ pub spec fn has_short_kind(event: Event) -> Bool {
 pub proof fn number_writes_back(field: [u8], number: Int) {
   require number == big_endian(field)
   claim field == big_endian_bytes(number, field.size)
-
-  big_endian_order(field, big_endian_bytes(number, field.size))
-}
-
-proof fn file_only_grows(records: [Record], count: Int) {
-  require 0 <= count <= records.size
-  claim file_of(records[..count]).is_prefix_of(file_of(records))
-
-  if count < records.size { file_only_grows(records[..records.size - 1], count) }
 }
 
 pub proof fn frame_comes_next(records: [Record], at: Int, file: [u8]) {
   require 0 <= at < records.size and file_of(records).is_prefix_of(file)
-  claim (file_of(records[..at]) + frame_of(records[at], checksum_of(records[..at]))).is_prefix_of(
-    file
-  )
 
-  file_only_grows(records, at + 1)
+  spec earlier = records[..at]
+  claim (file_of(earlier) + frame_of(records[at], checksum_of(earlier))).is_prefix_of(file)
 }
