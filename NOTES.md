@@ -9,6 +9,8 @@
   amendment below it, from when it's declared. It doesn't undo a vote that has already closed.
 - **What stands if a vote is opened again, but never closed?** Here the earlier vote does.
 - **Does the chair have a casting vote?** Not here, since each member counts at most once.
+- **Should `correct --salvage` warn that the file is damaged?** It doesn't here, and exits with 0 once
+  the correction is saved. Any report that shows that correction is marked as incomplete.
 
 ## Rules that must always hold
 1. Each member counts at most once on a question, by the last button that they pressed before voting
@@ -32,3 +34,6 @@
 - A correction that would change nothing is refused, unless it repeats that member's latest one on
   the question, with the same clerk and reason. Then it succeeds, and adds nothing.
 - A correction may lift a recusal, since a conflict can be entered for the wrong card.
+- A correction to a salvaged file doesn't carry over if the whole file turns up, since another vote
+  may then decide the question.
+- A file of corrections may have a byte order mark, CR LF line endings or no final line ending.
