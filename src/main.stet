@@ -176,6 +176,8 @@ fn add_correction(file: cli.File, options: CorrectOptions) {
 }
 
 fn run(command: Command) {
+  claim command is :correct(_, _) or add_correction never called
+
   // Only `correct --salvage` can succeed on a damaged file.
   claim if succeeds and not (command is :correct(_, options) and options.salvage) {
     every console.decode(_) returned recording { recording.damage is none }
