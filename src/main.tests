@@ -217,6 +217,24 @@ test "a correction that's refused saves nothing" with scenarios {
   })
 }
 
+fn given_twice(option: Str) -> CommandResult { failed(2, "{option} was given twice (see --help)") }
+
+test "a second member isn't corrected in place of the first" with scenarios {
+  with_tool(() => {
+    expect run_command(correct("Dev Patel", "no") + " --member 'Ada Okafor'")
+      == given_twice("--member")
+    expect read_file_bytes("log") is none
+  })
+}
+
+test "a second file of corrections doesn't hide the first" with scenarios {
+  with_tool(() => {
+    expect run_command(correct("Dev Patel", "no")).exit_code == 0
+    write_file("empty", "")
+    expect run_command("{corrected_report} --corrections empty") == given_twice("--corrections")
+  })
+}
+
 test "a damaged file is only corrected with --salvage, and its report stays incomplete"
     with scenarios {
   with_tool(() => {
