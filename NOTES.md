@@ -37,3 +37,5 @@
 - A correction to a salvaged file doesn't carry over if the whole file turns up, since another vote
   may then decide the question.
 - A file of corrections may have a byte order mark, CR LF line endings or no final line ending.
+- An option that's given twice is refused. `correct` takes one member, and `report` one file of
+  corrections.

@@ -193,7 +193,7 @@ fn run(command: Command) {
 fn main() -> u8 {
   claim result != 0 or run never failed
 
-  command = cli.read<Command>("rollcall") catch e { return cli.report(e) }
+  command = cli.read<Command>("rollcall", reject_repeats: true) catch e { return cli.report(e) }
   run(command) catch failure {
     return io.report(failure.exit.code, "rollcall: {system.unquoted_line(failure.message)}")
   }
