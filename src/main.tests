@@ -235,18 +235,23 @@ test "a second file of corrections doesn't hide the first" with scenarios {
   })
 }
 
+fn warned(damage: Str, answer: CommandResult) -> CommandResult {
+  warning = "rollcall: meeting: INCOMPLETE: the records stop at {damage}. "
+    + "Later votes are missing, and any vote may have been taken again.\n"
+  CommandResult { ..answer, stderr: warning + answer.stderr }
+}
+
 test "a damaged file is only corrected with --salvage, and its report stays incomplete"
     with scenarios {
   with_tool(() => {
     // The second vote on question 1 is lost, so the correction is to the first.
     write_file("meeting", example_meeting[..example_meeting.size - 12])
-    expect run_command(correct("Dev Patel", "yes")) == failed(
-      1,
-      "meeting: record 37, at byte 608: the file ends inside this record (--salvage reads what comes before it)",
-    )
+    damage = "record 37, at byte 608: the file ends inside this record"
+    expect run_command(correct("Dev Patel", "yes"))
+      == failed(1, "meeting: {damage} (--salvage reads what comes before it)")
     expect read_file_bytes("log") is none
     expect run_command(correct("Dev Patel", "yes") + " --salvage")
-      == printed("Correction 1 is recorded.\n")
+      == warned(damage, printed("Correction 1 is recorded.\n"))
     expect run_command(corrected_report).exit_code == 1
 
     salvaged = run_command("{corrected_report} --salvage")
@@ -267,10 +272,11 @@ test "a vote that closed after the damage can't be corrected" with scenarios {
     var scratched = copy example_meeting
     scratched[420] ^= 1  // This is during the first vote on question 1, after question 2's.
     write_file("meeting", scratched)
+    damage = "record 23, at byte 411: the checksum is wrong"
     expect run_command(correct("Dev Patel", "yes") + " --salvage")
-      == failed(1, "no vote on question 1 was completed")
+      == warned(damage, failed(1, "no vote on question 1 was completed"))
     expect run_command(correct("Dev Patel", "yes", question: 2) + " --salvage")
-      == printed("Correction 1 is recorded.\n")
+      == warned(damage, printed("Correction 1 is recorded.\n"))
     expect read_file_bytes("meeting") == scratched
   })
 }
