@@ -183,6 +183,11 @@ fn run(command: Command) {
     every console.decode(_) returned recording { recording.damage is none }
   }
 
+  // Even that doesn't succeed in silence.
+  claim if succeeds {
+    Log.line called or every console.decode(_) returned recording { recording.damage is none }
+  }
+
   match command {
     :report(file, options) => print_report(file, options)
     :correct(file, options) => add_correction(file, options)

@@ -281,6 +281,32 @@ test "a vote that closed after the damage can't be corrected" with scenarios {
   })
 }
 
+type Offset = Int where 4 <= it < example_meeting.size  // The first four bytes aren't in a record.
+
+test "whatever a command makes of a damaged file, it says where the damage is" (
+  at: Offset,
+  is_cut: Bool,
+  is_about_amendment: Bool,
+  position: Position,
+) with scenarios {
+  var file = copy example_meeting
+  if is_cut { file.truncate(at) } else { file[at] ^= 1 }
+  damage = console.decode(file).damage else panic("the file was damaged")
+  report = "report meeting --rules rules"
+  correction = correct("Dev Patel", position.name, question: if is_about_amendment { 2 } else { 1 })
+  with_tool(() => {
+    write_file("meeting", file)
+    for command in ["records meeting", report, correction] {
+      expect run_command(command).stderr.contains("{damage}")
+    }
+
+    // The second correction is a repeat.
+    for command in [report, correction, correction] {
+      expect run_command("{command} --salvage").stderr.contains("{damage}")
+    }
+  })
+}
+
 test "a correction isn't written into the console's file or the rules" with scenarios {
   with_tool(() => {
     for file in ["meeting", "rules"] {
