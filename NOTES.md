@@ -9,8 +9,8 @@
   amendment below it, from when it's declared. It doesn't undo a vote that has already closed.
 - **What stands if a vote is opened again, but never closed?** Here the earlier vote does.
 - **Does the chair have a casting vote?** Not here, since each member counts at most once.
-- **Should `correct --salvage` warn that the file is damaged?** It doesn't here, and exits with 0 once
-  the correction is saved. Any report that shows that correction is marked as incomplete.
+- **Should `correct --salvage` exit with 4 on a damaged file, as `report` does?** Here it warns of the
+  damage, and exits with 0 once the correction is saved, so that a script won't take it for a failure.
 
 ## Rules that must always hold
 1. Each member counts at most once on a question, by the last button that they pressed before voting

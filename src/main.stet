@@ -139,12 +139,20 @@ fn print_report(file: cli.File, options: ReportOptions) {
   }
 }
 
+fn warn_of_damage(file: cli.File, damage: console.Damage) {
+  warning = "{file}: INCOMPLETE: the records stop at {damage}. "
+    + "Later votes are missing, and any vote may have been taken again."
+  Log.line("rollcall: {system.unquoted_line(warning)}")
+}
+
 fn add_correction(file: cli.File, options: CorrectOptions) {
   claim never uses files except [files.read, io.update]
   claim io.update.calls.size <= 1
 
   council = read_rules(options.rules)
   source = read_meeting(file, council, options.salvage)
+  if source.damage is some(damage) { warn_of_damage(file, damage) }
+
   correction = Correction {
     meeting_sha256: source.digest,
     recorded_at: Clock.now(),
