@@ -217,6 +217,18 @@ test "a correction that's refused saves nothing" with scenarios {
   })
 }
 
+fn blank(option: Str) -> CommandResult {
+  failed(2, "{option}: must be one line of text, and not blank (see --help)")
+}
+
+// That's what `--clerk "$(cat name.txt)"` gives, if an editor saved the file empty.
+test "a byte order mark isn't a clerk's name" with scenarios {
+  with_tool(() => {
+    expect run_command(correct("Dev Patel", "no", clerk: "\u{feff}")) == blank("--clerk")
+    expect read_file_bytes("log") is none
+  })
+}
+
 fn given_twice(option: Str) -> CommandResult { failed(2, "{option} was given twice (see --help)") }
 
 test "a second member isn't corrected in place of the first" with scenarios {
