@@ -229,6 +229,36 @@ test "a byte order mark isn't a clerk's name" with scenarios {
   })
 }
 
+// Spaces, joiners, fillers, variation selectors and tags, none of which leaves a mark
+const unseen: List<Char> = (
+  " \u{a0}\u{2003}\u{3000}\u{200b}\u{feff}"
+    + "\u{ad}\u{34f}\u{180e}\u{200c}\u{200d}\u{2060}\u{2063}"
+    + "\u{115f}\u{1160}\u{3164}\u{ffa0}\u{fe0f}\u{e0100}\u{e0041}"
+).char_list()
+
+type Unseen = Int where 0 <= it < unseen.size
+
+test "a name or a reason is accepted just if some of it can be seen" (
+  first: Unseen,
+  rest: List<Unseen>,
+) with scenarios {
+  nothing = ([first] + rest).map(at => "{unseen[at]}").join("")
+  with_tool(() => {
+    correction = correct("Dev Patel", "no")
+    expect run_command(correction.replace("Jo", nothing)) == blank("--clerk")
+    expect run_command(correction.replace("Wrong button", nothing)) == blank("--reason")
+    expect run_command(correction.replace("Jo", "{nothing}J").replace("Wrong button", "?{nothing}"))
+      == printed("Correction 1 is recorded.\n")
+
+    for name in ["Eastmere Town Council", "Grace Lin"] {
+      write_file("rules", example_rules.replace(name, nothing))
+      expect run_command(corrected_report).stderr.ends_with("and not blank\n")
+      write_file("rules", example_rules.replace(name, "{nothing}G"))
+      expect run_command(corrected_report).exit_code == 0
+    }
+  })
+}
+
 fn given_twice(option: Str) -> CommandResult { failed(2, "{option} was given twice (see --help)") }
 
 test "a second member isn't corrected in place of the first" with scenarios {
