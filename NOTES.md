@@ -39,3 +39,5 @@
 - A file of corrections may have a byte order mark, CR LF line endings or no final line ending.
 - An option that's given twice is refused. `correct` takes one member, and `report` one file of
   corrections.
+- A name or a reason is one line, with at least one character that can be seen. A correction that's
+  already saved is still read if its clerk or reason is invisible.

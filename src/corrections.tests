@@ -43,6 +43,10 @@ test "any clerk and reason read back" (clerk: Line, reason: Line, position: Posi
   expect loaded(appended("", correction)).entries == [Entry { correction, member: 0, was: :yes }]
 }
 
+test "a file that was saved with an invisible clerk can still be read" {
+  expect loaded(appended("", Correction { ..to_no, clerk: "\u{feff}" })).entries.size == 1
+}
+
 test "a later correction follows an earlier one, and both are kept" {
   first = appended("", to_no)
   file = appended(first[..first.size - each(0, 1)], Correction {

@@ -9,7 +9,7 @@ import ./corrections { Correction, Register }
 import ./listing
 import ./meeting { Meeting }
 import ./report
-import ./rules { Line, Rules }
+import ./rules { Rules, VisibleLine }
 import ./tally { Position }
 
 // A report is of the meeting and the rules that were read, and is told of any damage.
@@ -39,10 +39,10 @@ data CorrectOptions {
   rules: cli.File,        // the council's members, quorum and majorities
   corrections: cli.File,  // this meeting's corrections, which is created if it's missing
   question: u16,          // the question's number
-  member: Line,           // the member's name
+  member: VisibleLine,    // the member's name
   position: Position,     // where the member really stood
-  clerk: Line,            // who is making the correction
-  reason: Line,           // why it's needed
+  clerk: VisibleLine,     // who is making the correction
+  reason: VisibleLine,    // why it's needed
   salvage: Bool,          // read a damaged file as far as the damage
 }
 

@@ -11,8 +11,16 @@ fn is_line(text: Str) -> Bool {
   text.chars.any(c => not c.is_space()) and text.chars.all(c => not c.is_unsafe_to_print())
 }
 
+// A name or a reason, as someone gives it. Saved corrections only have to hold Lines, so that one
+// which shows nothing can't make a whole file unreadable.
+pub type VisibleLine = Line where is_visible(it), "must be one line of text, and not blank"
+
+fn is_visible(text: Str) -> Bool {
+  text.chars.any(c => not c.is_space() and not unicode.is_default_ignorable(c))
+}
+
 // A member may have several cards, such as a spare.
-pub data Member { name: Line, cards: List<Card> }
+pub data Member { name: VisibleLine, cards: List<Card> }
 
 // A member's place in the rules' list.
 pub type MemberIndex = Size
@@ -32,7 +40,7 @@ pub table Base     | words: Str {
 pub data Majority { needs: Threshold, of: Base }
 
 pub data Rules {
-  council: Line,
+  council: VisibleLine,
   members: List<Member>,
   quorum: Quorum,
   majorities: Map<Text, Majority>,  // by the kind of question
