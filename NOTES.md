@@ -5,24 +5,9 @@
   counts "the last button pressed before voting closed". That member also counts as present. So four
   cards that are used in turn at one seat make a quorum of four, though the chamber is then empty.
   The alternative is to count only those who are seated at the close toward the quorum.
-- **Does a correction change a result?** Not here. The console's roll call is printed as it was
-  recorded. The corrections follow it, with the count and the result that they would give.
-- **How far does a conflict of interest reach?** Here it covers the question that it names and every
-  amendment below it, from when it's declared. It doesn't undo a vote that has already closed.
-  A recusal that's entered as a correction covers only its own question, so each amendment needs a
-  correction too. The alternative is to carry it down, as a declared conflict is.
-- **What stands if a vote is opened again, but never closed?** Here the earlier vote does.
 - **Should a vote that's taken again decide, even with no presses or no quorum?** It does here. If
   voting is opened and closed by mistake, a motion that carried 7 to 0 is LOST. The report shows both
   votes, but no correction can strike one out. The alternative is to let the earlier vote stand.
-- **Should a report notice that the rules have changed since a correction?** It doesn't here. If a
-  member's card is replaced in the rules, an old correction from "yes" is printed as from "absent".
-  The alternative is to save the rules' digest in each correction, and refuse any other rules.
-- **Should a report notice that corrections have gone missing?** It doesn't here, if whole lines are
-  deleted or the file is emptied. That would take a count or a signature that's kept somewhere else.
-- **Does the chair have a casting vote?** Not here, since each member counts at most once.
-- **Should `correct --salvage` exit with 4 on a damaged file, as `report` does?** Here it warns of the
-  damage, and exits with 0 once the correction is saved, so that a script won't take it for a failure.
 
 ## Rules that must always hold
 1. Each member counts at most once on a question, by the last button that they pressed before voting
@@ -40,13 +25,25 @@
 - A member is in one seat at a time. Once they insert a card elsewhere, a card left in their old seat
   identifies nobody until it's inserted again.
 - A card that's inserted in an occupied seat replaces the occupant, even if nobody holds that card.
+- A conflict of interest covers the question that it names and every amendment below it, from when
+  it's declared. It doesn't undo a vote that has already closed.
+- If a vote is opened again, but never closed, the earlier vote stands.
+- The chair has no casting vote.
 - Records that contradict each other, such as a vote that closes without opening, are refused. So is
   a question whose kind isn't in the rules.
 - No two members have the same name or the same card. Names are compared without case, or spaces at
   either end. Other spaces and invisible characters count, and Turkish ı and İ don't match I and i.
+- A correction doesn't change a result. The console's roll call is printed as it was recorded. The
+  corrections follow it, with the count and the result that they would give.
 - A correction that would change nothing is refused, unless it repeats that member's latest one on
   the question, with the same clerk and reason. Then it succeeds, and adds nothing.
 - A correction may lift a recusal, since a conflict can be entered for the wrong card.
+- A recusal that's entered as a correction covers only its own question, so each amendment needs a
+  correction too.
+- A report doesn't notice that the rules have changed since a correction. If a member's card is
+  replaced in the rules, an old correction from "yes" is printed as from "absent".
+- A report doesn't notice that whole lines have been deleted from a file of corrections.
+- `correct --salvage` exits with 0 once the correction is saved, though the console's file is damaged.
 - A correction to a salvaged file doesn't carry over if the whole file turns up, since another vote
   may then decide the question.
 - A file of corrections may have a byte order mark, CR LF line endings or no final line ending. One
