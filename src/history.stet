@@ -27,6 +27,16 @@ pub spec fn last_press(records: [Record], members: [Member], member: MemberIndex
   }
 }
 
+// Says that some button was pressed since voting opened, at any seat and by anyone.
+pub spec fn has_press(records: [Record]) -> Bool {
+  last = records.last() else return false
+  match last.event {
+    :opened(_) => false
+    :pressed(_, _) => true
+    else => has_press(records[..records.size - 1])
+  }
+}
+
 pub spec fn is_seated(records: [Record], members: [Member], member: MemberIndex) -> Bool {
   any seat: Seat { occupant(records, members, seat) == member }
 }

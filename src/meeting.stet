@@ -183,3 +183,22 @@ pub proof fn the_last_vote_decides(
   claim deciding_vote(votes, question)?.at
     == records.find_last_where(record => record.event == :closed(question))
 }
+
+// Once somebody has pressed a button in a vote that closed, only such a vote can overturn it.
+pub proof fn an_empty_vote_overturns_nothing(
+  records: [Record],
+  members: [Member],
+  votes: [Vote],
+  question: QuestionNumber,
+) {
+  require are_complete(votes, records)
+  require every vote in votes { vote.is_faithful(records, members) }
+
+  claim every at, record in records {
+    if record.event == :closed(question) and history.has_press(records[..at]) {
+      deciding_vote(votes, question) is some(vote)
+        and vote.at >= at
+        and history.has_press(records[..vote.at])
+    }
+  }
+}

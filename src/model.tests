@@ -38,10 +38,13 @@ pub type Act =
   | presses(Slot, Button)
   | declares(card: Slot, question: Index)
 
-// Four seats' buttons are pressed as voting opens, so that many votes are close ones.
+// What's pressed as voting opens. Four seats' buttons make many votes close ones. One seat's may be
+// the only press, and not be counted.
+pub type Opening = four_seats([Button; 4]) | one_seat(Slot, Button) | no_seat
+
 pub data Round {
   question: Index,
-  buttons: [Button; 4],
+  opening: Opening,
   during: List<Act>,
   is_abandoned: Bool,
   afterward: List<Act>,
@@ -61,7 +64,7 @@ pub data Request {
 data Person { seat: Slot?, press: Button? = none, conflicts: List<Index> = [] }
 
 // A vote that didn't close has no stances.
-data Poll { question: Index, ending: Text, stances: List<Text> = [] }
+data Poll { question: Index, ending: Text, stances: List<Text> = [], press_count: Int = 0 }
 
 pub type Model {
   pub readonly setup: Setup,
@@ -69,6 +72,7 @@ pub type Model {
   people: List<Person>,
   moved_count: Size = 0,
   voting_on: Index? = none,
+  press_count: Int = 0,  // since voting opened
   polls: List<Poll> = [],
   notes: Text = "",
   granted: List<Request> = [],
@@ -156,7 +160,13 @@ fn Model.hold(edit self, round: Round, is_cut_off: Bool) {
   @events.push(open(numbers[question]))
   @voting_on = question
   for edit person in @people { person.press = none }
-  for seat, button in round.buttons { @act(:presses(u16(seat), button)) }
+  @press_count = 0
+  match round.opening {
+    :four_seats(buttons) => for seat, button in buttons { @act(:presses(u16(seat), button)) }
+    :one_seat(seat, button) => @act(:presses(seat, button))
+    :no_seat => {}
+  }
+
   for act in round.during { @act(act) }
   if is_cut_off { return }
 
@@ -174,7 +184,7 @@ fn Model.hold(edit self, round: Round, is_cut_off: Bool) {
 fn Model.close_vote(edit self, question: Index) {
   @events.push(close(numbers[question]))
   stances = @people.map(person => @stance(person, question))
-  @polls.push(Poll { question, ending: "closed at {@clock()}", stances })
+  @polls.push(Poll { question, ending: "closed at {@clock()}", stances, press_count: @press_count })
   for at, name in initials {
     if stances[at].starts_with("recused") and @people[at].press is not none {
       @note("Not counted: a press on question {numbers[question]} by {name}, who is recused")
@@ -199,6 +209,7 @@ fn Model.act(edit self, act: Act) {
     }
     :presses(seat, button) => {
       @events.push(press(seat, button))
+      @press_count += 1
       question = @voting_on
         else return @note("Not counted: {button.name} from seat {seat}, with no vote open")
       member = @people.find_where(person => person.seat == seat) else return @note(
@@ -236,6 +247,17 @@ fn Model.stance(self, person: Person, question: Index) -> Text {
   person.press?.name else if person.seat is none { "absent" } else { "not voting" }
 }
 
+// Returns the place of the deciding vote, among all the votes on one question.
+fn decider(polls: [Poll]) -> Int? {
+  var found: Int? = none
+  for at, poll in polls {
+    is_slip = poll.press_count == 0 and polls.any(other => other.press_count > 0)
+    if not poll.stances.is_empty() and not is_slip { found = at }
+  }
+
+  found
+}
+
 // Returns the time of the latest event. They're ten seconds apart, from 19:00.
 fn Model.clock(self) -> Text {
   seconds = 19 * 3600 + 10 * (@events.size - 1)
@@ -263,7 +285,8 @@ pub fn Model.correct(edit self, request: Request) -> Text {
 }
 
 fn Model.corrected(self, question: Index, requests: [Request]) -> List<Text>? {
-  poll = try @polls.last_where(each => each.question == question and not each.stances.is_empty())
+  polls = @polls.filter(poll => poll.question == question)
+  poll = polls[try decider(polls)]
   var stances = copy poll.stances
   for request in requests {
     if request.question == question { stances[request.member] = request.stance() }
@@ -338,13 +361,17 @@ fn Model.section(self, question: Index) -> Text {
       continue
     }
 
-    is_replaced = polls[at + 1..].any(later => not later.stances.is_empty())
-    text.add(if is_replaced { ", REPLACED by a later vote\n" } else { "\n" })
+    deciding = decider(polls) else panic("this vote closed")
+    if at < deciding { text.add(", REPLACED by a later vote") }
+    if at > deciding { text.add(", DISREGARDED, as no button was pressed") }
+    text.add("\n")
     for member, name in initials { text.add("    {name}  {poll.stances[member]}\n") }
     (figures, outcome) = @setup.count(poll.stances, item)
     text.add(figures)
-    verdict = outcome
-    if not is_replaced { text.add(@late_conflicts(poll)) }
+    if at == deciding {
+      verdict = outcome
+      text.add(@late_conflicts(poll))
+    }
   }
 
   text + "\n  Result: {verdict}\n"
