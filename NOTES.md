@@ -5,16 +5,14 @@
   counts "the last button pressed before voting closed". That member also counts as present. So four
   cards that are used in turn at one seat make a quorum of four, though the chamber is then empty.
   The alternative is to count only those who are seated at the close toward the quorum.
-- **Should a vote that's taken again decide, even with no presses or no quorum?** It does here. If
-  voting is opened and closed by mistake, a motion that carried 7 to 0 is LOST. The report shows both
-  votes, but no correction can strike one out. The alternative is to let the earlier vote stand.
 
 ## Rules that must always hold
 1. Each member counts at most once on a question, by the last button that they pressed before voting
    closed, wherever they sat.
 2. A press from a seat with no identified member is never credited to anyone.
 3. A member who has declared a conflict of interest isn't counted on that question or its amendments.
-4. When a vote is taken again, only the last one that closed decides, and no press carries over.
+4. When a vote is taken again, only one closed vote decides, and no press carries over. A vote in
+   which nobody pressed a button never overturns one in which somebody did.
 5. Majorities are exact. Nothing carries by rounding, without a quorum, or with nobody in favor.
 6. A correction is a separate record that says who made it, when and why. It never changes the
    console's file or an earlier correction.
@@ -28,6 +26,8 @@
 - A conflict of interest covers the question that it names and every amendment below it, from when
   it's declared. It doesn't undo a vote that has already closed.
 - If a vote is opened again, but never closed, the earlier vote stands.
+- A conflict that's declared before an empty retake doesn't undo the vote that stands. It's printed
+  under that vote, as one that was declared only after it closed.
 - The chair has no casting vote.
 - Records that contradict each other, such as a vote that closes without opening, are refused. So is
   a question whose kind isn't in the rules.
@@ -37,6 +37,8 @@
   corrections follow it, with the count and the result that they would give.
 - A correction that would change nothing is refused, unless it repeats that member's latest one on
   the question, with the same clerk and reason. Then it succeeds, and adds nothing.
+- A correction that's already saved is read and printed even if it changes nothing, as one that was
+  made to an empty retake may now do.
 - A correction may lift a recusal, since a conflict can be entered for the wrong card.
 - A recusal that's entered as a correction covers only its own question, so each amendment needs a
   correction too.

@@ -9,8 +9,13 @@ import ./tally { Position, RollCall }
 
 pub type Ending = closed(RollCall) | abandoned | left_open
 
-// `at` is the index of the record that ended the vote, or else of the last record.
-pub data Vote { question: QuestionNumber, at: Size, time: Moment, ending: Ending }
+pub data Vote {
+  question: QuestionNumber,
+  at: Size,  // the index of the record that ended the vote, or else of the last record
+  time: Moment,
+  ending: Ending,
+  is_empty: Bool,  // no button was pressed while it was open, not even one that isn't counted
+}
 
 pub data Note { record_number: Int, time: Moment, remark: Remark }
 
@@ -44,6 +49,7 @@ spec fn Vote.is_faithful(self, records: [Record], members: [Member]) -> Bool {
   @at < records.size
     and records[@at].event == :closed(@question)
     and is_roll_call(roll_call, @question, records[..@at], members)
+    and @is_empty == not history.has_press(records[..@at])
 }
 
 spec fn is_roll_call(
@@ -91,10 +97,11 @@ pub fn reconstruct(records: [Record], council: Rules) -> Meeting {
   claim if succeeds { are_complete(result.votes, records) }
 
   var room = Chamber(), business = Agenda(), votes = List<Vote>(), notes = List<Note>()
-  var open: QuestionNumber? = none
+  var open: QuestionNumber? = none, is_empty = true
   for at, record in records {
     invariant history.is_valid(records[..at], council)
     invariant open == history.open_question(records[..at])
+    invariant is_empty == not history.has_press(records[..at])
     invariant room.follows(records[..at], council.members)
     invariant business.follows(records[..at], council.members)
     invariant are_complete(votes, records[..at]) and every vote in votes { vote.at < at }
@@ -110,17 +117,21 @@ pub fn reconstruct(records: [Record], council: Rules) -> Meeting {
     }
 
     match record.event {
-      :opened(question) => open = question
+      :opened(question) => {
+        open = question
+        is_empty = true
+      }
+      :pressed(_, _) => is_empty = false
       :closed(question) => {
         roll_call = room.roll_call(council.members.size, business.recused_from(question))
 
         // Without this step, the proof takes a long search.
         prove is_roll_call(roll_call, question, records[..at], council.members)
-        votes.push(Vote { question, at, time: record.time, ending: :closed(roll_call) })
+        votes.push(Vote { question, at, time: record.time, ending: :closed(roll_call), is_empty })
         open = none
       }
       :abandoned(question) => {
-        votes.push(Vote { question, at, time: record.time, ending: :abandoned })
+        votes.push(Vote { question, at, time: record.time, ending: :abandoned, is_empty })
         open = none
       }
       else => {}
@@ -132,7 +143,7 @@ pub fn reconstruct(records: [Record], council: Rules) -> Meeting {
 
   if open is some(question) {
     at = records.size - 1
-    votes.push(Vote { question, at, time: records[at].time, ending: :left_open })
+    votes.push(Vote { question, at, time: records[at].time, ending: :left_open, is_empty })
   }
 
   Meeting { began: records.first()?.time, agenda: business, votes, notes }
@@ -165,13 +176,20 @@ fn problem_with(event: Event, business: Agenda, open: QuestionNumber?, council: 
   none
 }
 
-// Returns the vote that decides a question, which is the last one on it that closed.
-pub fn deciding_vote(votes: [Vote], question: QuestionNumber) -> read Vote? {
-  votes.last_where(vote => vote.question == question and vote.ending is :closed(_))
+fn Vote.is_closed_on(self, question: QuestionNumber) -> Bool {
+  @question == question and @ending is :closed(_)
 }
 
-// A question is decided by the roll call at the last record that closes voting on it.
-pub proof fn the_last_vote_decides(
+// Returns the vote that decides a question. Of those on it that closed, that's the last one that
+// isn't empty, or the last of all if they're all empty.
+pub fn deciding_vote(votes: [Vote], question: QuestionNumber) -> read Vote? {
+  votes.last_where(vote => vote.is_closed_on(question) and not vote.is_empty)
+    else votes.last_where(vote => vote.is_closed_on(question))
+}
+
+// A question is decided by the roll call at the last record that closes voting on it after a press.
+// If there's none, it's decided at the last that closes voting on it.
+pub proof fn the_last_vote_with_a_press_decides(
   records: [Record],
   members: [Member],
   votes: [Vote],
@@ -180,8 +198,20 @@ pub proof fn the_last_vote_decides(
   require are_complete(votes, records)
   require every vote in votes { vote.is_faithful(records, members) }
 
-  claim deciding_vote(votes, question)?.at
-    == records.find_last_where(record => record.event == :closed(question))
+  spec any_had_press = any at, record in records {
+    record.event == :closed(question) and history.has_press(records[..at])
+  }
+
+  claim match deciding_vote(votes, question) {
+    none => every record in records { record.event != :closed(question) }
+    some(vote) => records[vote.at].event == :closed(question)
+      and history.has_press(records[..vote.at]) == any_had_press
+      and every later in vote.at + 1..records.size {
+        if records[later].event == :closed(question) {
+          any_had_press and not history.has_press(records[..later])
+        }
+      }
+  }
 }
 
 // Once somebody has pressed a button in a vote that closed, only such a vote can overturn it.

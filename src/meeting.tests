@@ -23,6 +23,19 @@ test "a vote that's taken again starts afresh, and replaces the first" {
   expect meeting_of(events).votes.size == 2
 }
 
+test "any press makes a retake decide, even one that isn't counted" {
+  expect decided(first_vote + [open(1), press(9, :yes), close(1)])
+    is some([:not_voting, :not_voting])
+  expect decided(first_vote + [declare(101, 1), open(1), press(1, :yes), close(1)])
+    is some([:recused, :not_voting])
+}
+
+test "a retake is empty, whatever was pressed before it opened or after it closed" {
+  before: List<Event> = each([], [press(1, :no)], [open(1), press(1, :no), abandon(1)])
+  expect decided(first_vote + before + [open(1), sit(3, 101), close(1), press(2, :yes)])
+    is some([:yes, :no])
+}
+
 test "a vote that doesn't close decides nothing" {
   expect decided([open(1), press(1, :yes)]) is none
   expect decided(first_vote + [open(1), press(1, :no), each(abandon(1), :adjourned)])

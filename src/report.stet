@@ -16,7 +16,7 @@ pub fn write<E>(
   council: Rules,
   add: fn([u8]) fails E,
 ) {
-  // Every question has one section, whose result is that of the last vote on it that closed.
+  // Every question has one section, whose result is that of the vote that decides it.
   claim if succeeds { question_section.calls.size == held.agenda.questions.size }
   claim if succeeds {
     every question in held.agenda.questions {
@@ -85,30 +85,32 @@ fn question_section(question: Question, votes: [Vote], held: Meeting, council: R
   text.add("  {form} ({printf.replace_control_chars(question.kind)}), ")
   text.add("needing {majority.needs} of the {majority.of.words}\n")
 
-  deciding_record = meeting.deciding_vote(votes, question.number)?.at
-  var verdict: Str = "NOT DECIDED, as no vote was completed"
-  prove meeting.deciding_vote(votes, question.number)
-    == meeting.deciding_vote(held.votes, question.number)
+  deciding = meeting.deciding_vote(votes, question.number)
+  prove deciding == meeting.deciding_vote(held.votes, question.number)
   for index, vote in votes {
     invariant text.starts_with("\nQuestion {question.number}: ")
-    invariant verdict == result_of(question, held, council)
-      or any later in votes[index..] { later.ending is :closed(_) }
 
     text.add("\n  Vote {index + 1}, ")
     match vote.ending {
       :abandoned => text.add("abandoned at {clock_time(vote.time)}\n")
       :left_open => text.add("still open when the records end at {clock_time(vote.time)}\n")
       :closed(roll_call) => {
-        stands = deciding_record == vote.at
+        deciding_at = deciding?.at else panic("a question with a closed vote is decided by one")
         text.add("closed at {clock_time(vote.time)}")
-        text.add(if stands { "\n" } else { ", REPLACED by a later vote\n" })
+        if vote.at < deciding_at { text.add(", REPLACED by a later vote") }
+        if vote.at > deciding_at { text.add(", DISREGARDED, as no button was pressed") }
+        text.add("\n")
         text.add(names(roll_call, council) + counts(roll_call, question, council))
-        if stands {
-          verdict = verdict_of(roll_call, question, council)
+        if vote.at == deciding_at {
           text.add(late_conflicts(roll_call, held.agenda.recused_from(question.number), council))
         }
       }
     }
+  }
+
+  verdict: Str = match deciding?.ending {
+    some(:closed(roll_call)) => verdict_of(roll_call, question, council)
+    else => "NOT DECIDED, as no vote was completed"
   }
 
   text + "\n  Result: {verdict}\n"
