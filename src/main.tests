@@ -544,3 +544,24 @@ test "saved corrections apply to the deciding vote, even if they now change noth
       """)
   })
 }
+
+test "a member can't be listed again with other spaces in their name" with scenarios {
+  with_three(unanimous, () => {
+    write_file(
+      "rules",
+      three_members.replace("Dev Patel", `Dev\u00a0Patel`).replace("Ben Hartley", "Dev Patel"),
+    )
+    expect run_command("report meeting --rules rules")
+      == failed(1, "rules: two members are named Dev\u{a0}Patel")
+  })
+}
+
+test "a name that was pasted from a web page can be typed with an ordinary space" with scenarios {
+  with_three(unanimous, () => {
+    write_file("rules", three_members.replace("Dev Patel", "Dev\u{a0}Patel"))
+    expect run_command(correct("Dev Patel", "no")) == printed("Correction 1 is recorded.\n")
+    report = run_command(corrected_report).stdout
+    expect report.contains("\n    Dev\u{a0}Patel    yes\n")
+    expect report.contains("Question 1: Dev\u{a0}Patel, from \"yes\" to \"no\"")
+  })
+}
