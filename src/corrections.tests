@@ -1,5 +1,5 @@
 import ./console { Button, Event }
-import ./fixtures { close, council, motion, open, press, sit, timed }
+import ./fixtures { Gap, close, council, motion, open, press, sit, spaced, timed }
 
 // Only Ada is there. She votes yes on 1, no vote is held on 2, and she abstains when 3 is taken
 // again.
@@ -99,6 +99,36 @@ test "a repeat is of the same member's correction on the same question" {
     expect reviewed(file, repeat) == Receipt { number: at + 1, is_new: false }
     expect reviewed(file, Correction { ..repeat, reason: "Another" }) fails Rejected { .. }
   }
+}
+
+test "a member is found, however wide the spaces in their name are" (
+  listed: [Gap; 2],
+  typed: [Gap; 2],
+) {
+  var members = copy council().members
+  members[1].name = spaced(["Ben", "van", "Dyke"], listed)
+  correction = Correction { ..to_no, member: spaced(["ben", "Van", "DYKE"], typed) }
+  expect load(appended("", correction), "abc", held(), members).entries
+    == [Entry { correction, member: 1, was: :absent }]
+}
+
+test "a clerk's repeat is known, however wide the spaces in their name are" (
+  first: [Gap; 2],
+  again: [Gap; 2],
+) {
+  file = appended("", Correction { ..to_no, clerk: spaced(["Jo", "A.", "Marsh"], first) })
+  expect reviewed(file, Correction { ..to_no, clerk: spaced(["Jo", "A.", "Marsh"], again) })
+    == Receipt { number: 1, is_new: false }
+}
+
+test "any other difference in the clerk or the reason isn't a repeat" {
+  first = Correction { ..to_no, clerk: "Jo Marsh", reason: "Wrong button" }
+  file = appended("", first)
+  for clerk in ["jo marsh", " Jo Marsh", "Jo Marsh ", "JoMarsh"] {
+    expect reviewed(file, Correction { ..first, clerk }) fails Rejected { .. }
+  }
+
+  expect reviewed(file, Correction { ..first, reason: "Wrong  button" }) fails Rejected { .. }
 }
 
 test "a correction that was reversed can be made again" {

@@ -78,3 +78,18 @@ fn encoded(event: Event) -> (u8, List<u8>) {
     :adjourned => (10, [])
   }
 }
+
+// All of Unicode's white space that a line of text may hold
+const spaces: List<Char> = (
+  " \u{a0}\u{1680}\u{2000}\u{2001}\u{2002}\u{2003}\u{2004}\u{2005}\u{2006}\u{2007}\u{2008}"
+    + "\u{2009}\u{200a}\u{202f}\u{205f}\u{3000}"
+).char_list()
+
+pub type Space = Int where 0 <= it < spaces.size
+pub type Gap = List<Space> where it.size > 0
+
+// Writes a name of three words, with these runs of white space between them.
+pub fn spaced(words: [Str; 3], gaps: [Gap; 2]) -> Text {
+  runs = gaps.map(gap => gap.map(at => "{spaces[at]}").join(""))
+  "{words[0]}{runs[0]}{words[1]}{runs[1]}{words[2]}"
+}

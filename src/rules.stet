@@ -63,6 +63,15 @@ pub spec fn are_distinct(members: [Member]) -> Bool {
 pub fn parse(file: [u8]) -> Rules {
   claim if succeeds { result.members.size > 0 and are_distinct(result.members) }
 
+  // However names are compared, two that have the same words never stand for two members.
+  claim if succeeds {
+    every later, member in result.members {
+      every other in result.members[..later] {
+        unicode.words(other.name) != unicode.words(member.name)
+      }
+    }
+  }
+
   rules = json.decode_strict<Rules>(file) catch e { fail InvalidRules { reason: "{e}" } }
   check_members(rules.members)
   rules

@@ -1,4 +1,4 @@
-import ./fixtures { example_rules }
+import ./fixtures { Gap, example_rules, spaced }
 
 // Returns why the example is refused once it's been edited.
 fn refusal_after(from: Str, to: Str) -> Text {
@@ -18,6 +18,18 @@ test "the example's members and majorities are read" {
 test "a card or a name can't stand for two members" {
   expect refusal_after("102", "201") == "card 201 is listed twice"
   expect refusal_after("Ben Hartley", "ADA OKAFOR") == "two members are named ADA OKAFOR"
+}
+
+fn members_named(names: [Text]) -> List<Member> { names.map(name => Member { name, cards: [] }) }
+
+test "a name can't be listed twice, however wide its spaces are" (one: [Gap; 2], other: [Gap; 2]) {
+  names = [spaced(["Zoë", "de", "Wit"], one), " " + spaced(["ZOE\u{308}", "De", "wit"], other)]
+  expect check_members(members_named(names)) fails InvalidRules { .. }
+}
+
+test "where a name has its spaces still counts, and so do invisible characters" {
+  other = each("DevPatel", "De vPatel", "Dev\u{200b}Patel", "Dev \u{200b}Patel", "Dév Patel")
+  expect check_members(members_named(["Dev Patel", other])) succeeds
 }
 
 test "a council has members" { expect check_members([]) fails InvalidRules { .. } }
