@@ -17,6 +17,7 @@
 6. A correction is a separate record that says who made it, when and why. It never changes the
    console's file or an earlier correction.
 7. A damaged or unfinished file is never passed off as the whole meeting.
+8. Two names that differ only in how wide their spaces are never stand for two members.
 
 ## Other rules
 - The order of the records says what came first. Their times are only printed.
@@ -31,12 +32,14 @@
 - The chair has no casting vote.
 - Records that contradict each other, such as a vote that closes without opening, are refused. So is
   a question whose kind isn't in the rules.
-- No two members have the same name or the same card. Names are compared without case, or spaces at
-  either end. Other spaces and invisible characters count, and Turkish ı and İ don't match I and i.
+- No two members have the same name or the same card. Their names are compared without case, or
+  spaces at either end, and any run of white space inside is the same as one ordinary space. Invisible
+  characters count, and Turkish ı and İ don't match I and i. Names print as the rules write them.
 - A correction doesn't change a result. The console's roll call is printed as it was recorded. The
   corrections follow it, with the count and the result that they would give.
 - A correction that would change nothing is refused, unless it repeats that member's latest one on
-  the question, with the same clerk and reason. Then it succeeds, and adds nothing.
+  the question, with the same clerk and reason. Then it succeeds, and adds nothing. Both have to match
+  exactly, but for how wide the spaces inside the clerk's name are.
 - A correction that's already saved is read and printed even if it changes nothing, as one that was
   made to an empty retake may now do.
 - A correction may lift a recusal, since a conflict can be entered for the wrong card.

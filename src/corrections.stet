@@ -4,7 +4,7 @@ import json { Json }
 import unicode
 import ./console { QuestionNumber }
 import ./meeting { Meeting }
-import ./rules { Line, Member, MemberIndex }
+import ./rules { Line, Member, MemberIndex, name_key }
 import ./tally { Position, RollCall }
 
 // A clerk's statement of where a member really stood in the vote that decided a question.
@@ -93,15 +93,15 @@ spec fn Entry.is_for(self, meeting_sha256: Str, members: [Member]) -> Bool {
 
 fn member_named(members: [Member], name: Str) -> MemberIndex? {
   claim if result is some(at) {
-    at < members.size and unicode.name_key(members[at].name) == unicode.name_key(name)
+    at < members.size and name_key(members[at].name) == name_key(name)
   }
 
   claim if result is none {
-    every member in members { unicode.name_key(member.name) != unicode.name_key(name) }
+    every member in members { name_key(member.name) != name_key(name) }
   }
 
-  key = unicode.name_key(name)
-  members.find_where(member => unicode.name_key(member.name) == key)
+  key = name_key(name)
+  members.find_where(member => name_key(member.name) == key)
 }
 
 pub data Rejected { reason: Text }
@@ -206,7 +206,7 @@ pub fn Register.review(
     each => named == each.member and each.correction.question == correction.question
   )
   spec repeats = previous is some(at)
-    and earlier[at].correction.clerk == correction.clerk
+    and single_spaced(earlier[at].correction.clerk) == single_spaced(correction.clerk)
     and earlier[at].correction.reason == correction.reason
 
   // One that changes a position is added. One that doesn't is refused, unless it's a repeat.
@@ -234,7 +234,14 @@ pub fn Register.review(
 }
 
 fn Correction.has_same_grounds(self, other: Correction) -> Bool {
-  @clerk == other.clerk and @reason == other.reason
+  single_spaced(@clerk) == single_spaced(other.clerk) and @reason == other.reason
+}
+
+// Makes each run of white space inside a name one ordinary space, and leaves its ends alone.
+fn single_spaced(name: Str) -> Text {
+  (before, _) = unicode.split_prefix_where(name, c => c.is_space())
+  (_, after) = unicode.split_suffix_where(name, c => c.is_space())
+  "{before}{unicode.words(name).join(" ")}{after}"
 }
 
 pub fn appended(file: [u8], correction: Correction) -> List<u8> {

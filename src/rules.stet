@@ -50,11 +50,15 @@ Rules is Json
 
 pub data InvalidRules { reason: Text }
 
+// Two names are the same member's if they have the same key. It leaves out case, how an accent was
+// typed, white space at either end, and how wide the spaces between words are.
+pub fn name_key(name: Str) -> Text { unicode.name_key(unicode.words(name).join(" ")) }
+
 // Says that no card or name could stand for two members.
 pub spec fn are_distinct(members: [Member]) -> Bool {
   every later in 0..members.size {
     every earlier in 0..later {
-      unicode.name_key(members[earlier].name) != unicode.name_key(members[later].name)
+      name_key(members[earlier].name) != name_key(members[later].name)
         and every card in members[later].cards { not members[earlier].cards.has(card) }
     }
   }
@@ -86,10 +90,10 @@ fn check_members(members: [Member]) {
   for at, member in members {
     invariant are_distinct(members[..at])
     invariant every seen in members[..at] {
-      names.has(unicode.name_key(seen.name)) and every card in seen.cards { cards.has(card) }
+      names.has(name_key(seen.name)) and every card in seen.cards { cards.has(card) }
     }
 
-    if not names.add(unicode.name_key(member.name)) {
+    if not names.add(name_key(member.name)) {
       fail InvalidRules { reason: "two members are named {member.name}" }
     }
 
