@@ -565,3 +565,39 @@ test "a name that was pasted from a web page can be typed with an ordinary space
     expect report.contains("Question 1: Dev\u{a0}Patel, from \"yes\" to \"no\"")
   })
 }
+
+test "blank lines in a file of corrections are passed over, and kept" with scenarios {
+  with_three(unanimous, () => {
+    file = "\n{saved_line("Ben Hartley", "no")}\r\n \t\r\n{saved_line("Ada Okafor", "abstain")}\n\n"
+    write_file("log", file)
+    expect run_command(corrected_report) == printed("""
+      {bridge_heading}
+
+        Vote 1, closed at 19:01:20
+      {all_in_favor}
+
+        Result: CARRIED
+        A clerk has corrected this roll call. See the corrections below.
+
+      Corrections
+
+        Correction 1, by Jo Marsh on 2027-01-06 at 09:00:00 UTC
+          Question 1: Ben Hartley, from "yes" to "no"
+          Reason: Wrong button
+
+        Correction 2, by Jo Marsh on 2027-01-06 at 09:00:00 UTC
+          Question 1: Ada Okafor, from "yes" to "abstain"
+          Reason: Wrong button
+
+        Question 1, as corrected
+          Count: 1 yes, 1 no, 1 abstain
+          Quorum: 3 of 3, with 2 needed
+          Majority: 1 of 2, with 2 needed
+          The result would be: LOST
+
+      """)
+
+    expect run_command(correct("dev\u{a0} patel", "no")) == printed("Correction 3 is recorded.\n")
+    expect read_file_bytes("log") is some(longer) and longer.starts_with(file)
+  })
+}
