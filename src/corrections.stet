@@ -106,17 +106,22 @@ fn member_named(members: [Member], name: Str) -> MemberIndex? {
 
 pub data Rejected { reason: Text }
 
+// The lines that hold anything but spaces and tabs
+spec fn written_lines(text: Str) -> [Str] {
+  text.lines().filter(line => line.bytes.any(byte => byte != ' ' and byte != '\t'))
+}
+
 pub fn load(file: [u8], meeting_sha256: Str, held: Meeting, members: [Member]) -> Register {
   claim if succeeds { result.follows(held) }
   claim if succeeds {
     every entry in result.entries { entry.is_for(meeting_sha256, members) }
   }
 
-  // Each line gives one entry, in order.
+  // Each line that isn't blank gives one entry, in order.
   claim if succeeds {
     file.utf8() is some(saved)
-      and result.entries.size == saved.lines().size
-      and every at, line in saved.lines() {
+      and result.entries.size == written_lines(saved).size
+      and every at, line in written_lines(saved) {
         json.decode_saved<Correction>(line) == result.entries[at].correction
       }
   }

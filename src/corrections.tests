@@ -83,6 +83,57 @@ test "a file that an editor has saved can still be read once it's added to" {
   expect loaded(appended(earlier, to_no)).entries.size == loaded(earlier).entries.size + 1
 }
 
+type Blank = space | tab
+data BlankLine { blanks: List<Blank>, has_cr: Bool }
+
+fn BlankLine.padding(self) -> Text {
+  @blanks.map(b => if b is :tab { "\t" } else { " " }).join("")
+}
+
+fn blank_lines(lines: [BlankLine]) -> Text {
+  lines.map(line => line.padding() + if line.has_cr { "\r\n" } else { "\n" }).join("")
+}
+
+type Written = ada(Position) | ben(Position) | stranger | torn
+
+fn Written.line(self) -> List<u8> {
+  match self {
+    :ada(position) => appended("", Correction { ..to_no, position })
+    :ben(position) => appended("", Correction { ..to_no, member: "Ben Hartley", position })
+    :stranger => appended("", Correction { ..to_no, member: "Zed" })
+    :torn => copy "\{\"clerk\":\n".bytes
+  }
+}
+
+// Returns a file's entries, or why it's refused.
+fn meaning(file: [u8]) -> (List<Entry>, Text) {
+  register = loaded(file) catch Rejected(e) { return ([], e.reason) }
+  (register.entries, "")
+}
+
+test "blank lines never change what a file means, before or after it's added to" (
+  has_mark: Bool,
+  lines: List<(List<BlankLine>, Written)>,
+  at_end: List<BlankLine>,
+  unfinished: BlankLine,
+) {
+  var plain = List<u8>(), padded = concat([if has_mark { "\u{feff}" } else { "" }])
+  for (before, written) in lines {
+    plain.extend(written.line())
+    padded.extend(concat([blank_lines(before), written.line()]))
+  }
+
+  padded.extend(blank_lines(at_end) + unfinished.padding())
+  expect meaning(padded) == meaning(plain)
+  expect meaning(appended(padded, to_no)) == meaning(appended(plain, to_no))
+}
+
+test "a line that only looks blank is broken, and is numbered without the blank ones" {
+  line = each("\u{a0}", "\u{200b}", "\u{feff}", "\u{c}", "\u{b}", "\u{0}", " \r ", "\r\r", " x")
+  file = concat([appended("\n", to_no), " \n", line, "\n"])
+  expect meaning(file).1.starts_with("correction 2 can't be read: ")
+}
+
 test "a correction that's submitted twice is only added once" {
   expect reviewed("", to_no) == Receipt { number: 1, is_new: true }
   expect reviewed(appended("", to_no), to_no) == Receipt { number: 1, is_new: false }
