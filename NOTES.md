@@ -18,6 +18,8 @@
    console's file or an earlier correction.
 7. A damaged or unfinished file is never passed off as the whole meeting.
 8. Two names that differ only in how wide their spaces are never stand for two members.
+9. Blank lines never change what a file of corrections means, and adding a correction keeps every
+   byte that was there.
 
 ## Other rules
 - The order of the records says what came first. Their times are only printed.
@@ -51,8 +53,9 @@
 - `correct --salvage` exits with 0 once the correction is saved, though the console's file is damaged.
 - A correction to a salvaged file doesn't carry over if the whole file turns up, since another vote
   may then decide the question.
-- A file of corrections may have a byte order mark, CR LF line endings or no final line ending. One
-  with a blank or broken line is refused whole, even with `--salvage`.
+- A file of corrections may have a byte order mark, CR LF line endings or no final line ending. A
+  line that's empty, or holds only spaces and tabs, is passed over, and corrections are numbered without
+  it. A file with any other broken line is refused whole, even with `--salvage`.
 - An option that's given twice is refused. `correct` takes one member, and `report` one file of
   corrections.
 - A name or a reason is one line, with at least one character that can be seen. A correction that's

@@ -128,7 +128,7 @@ pub fn load(file: [u8], meeting_sha256: Str, held: Meeting, members: [Member]) -
 
   var register = Register { meeting_sha256 }
   text = file.utf8() else fail Rejected { reason: "this isn't a file of corrections" }
-  lines = text.lines()
+  lines = text.lines().filter(line => not line.bytes.all(byte => byte is ' ' | '\t'))
   for at, line in lines {
     invariant register.entries.size == at
     invariant every done in 0..at {
