@@ -1,10 +1,7 @@
 # Notes
 
 ## Open questions about the spec
-- **Does a press stand if the member steps out before voting closes?** It does here, since the spec
-  counts "the last button pressed before voting closed". That member also counts as present. So four
-  cards that are used in turn at one seat make a quorum of four, though the chamber is then empty.
-  The alternative is to count only those who are seated at the close toward the quorum.
+None.
 
 ## Rules that must always hold
 1. Each member counts at most once on a question, by the last button that they pressed before voting
@@ -26,6 +23,9 @@
 - A member is in one seat at a time. Once they insert a card elsewhere, a card left in their old seat
   identifies nobody until it's inserted again.
 - A card that's inserted in an occupied seat replaces the occupant, even if nobody holds that card.
+- A member who presses and then leaves still counts, toward the quorum too. Under the deciding vote,
+  after any conflicts that were declared later, the report names each counted member who was in no seat
+  at the close, in the rules' order. Corrections don't add or remove those lines.
 - A conflict of interest covers the question that it names and every amendment below it, from when
   it's declared. It doesn't undo a vote that has already closed.
 - If a vote is opened again, but never closed, the earlier vote stands.

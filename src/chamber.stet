@@ -60,6 +60,22 @@ pub fn Chamber.roll_call(self, member_count: Size, recused: Set<MemberIndex>) ->
   )
 }
 
+// Returns the members whose press counts in a roll call, but who are now in no seat.
+pub fn Chamber.departed(self, roll_call: [Position]) -> List<MemberIndex> {
+  claim every member, position in roll_call {
+    result.has(member)
+      == (position.button is not none and not any seat: Seat { @seats.get(seat) == member })
+  }
+
+  seated = Set.of(@seats.values())
+  var members = List<MemberIndex>()
+  for member, position in roll_call {
+    if position.button is not none and not seated.has(member) { members.push(member) }
+  }
+
+  members
+}
+
 table position(is_recused: Bool, press: Button?, is_seated: Bool) -> Position {
   true  | _              | true  => :recused
   true  | _              | false => :recused_absent

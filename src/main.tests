@@ -3,7 +3,9 @@ import server/scenarios {
   CommandResult, check_all_or_nothing, check_concurrent, read_file_bytes, run_command, write_file,
 }
 import ./console { Event }
-import ./fixtures { abandon, close, console_file, declare, example_rules, motion, open, press, sit }
+import ./fixtures {
+  abandon, close, console_file, declare, example_rules, leave, motion, open, press, sit,
+}
 
 const example_meeting: [u8] = embed "../examples/meeting.cvf"
 const example_records: [u8] = embed "../examples/records.txt"
@@ -599,5 +601,45 @@ test "blank lines in a file of corrections are passed over, and kept" with scena
 
     expect run_command(correct("dev\u{a0} patel", "no")) == printed("Correction 3 is recorded.\n")
     expect read_file_bytes("log") is some(longer) and longer.starts_with(file)
+  })
+}
+
+test "report says who is counted, but had left" with scenarios {
+  in_turn = [sit(1, 3), press(1, :abstain), sit(1, 2), press(1, :yes), sit(1, 1), press(1, :yes)]
+  with_three([bridge, open(1)] + in_turn + [leave(1), sit(2, 2), close(1)], () => {
+    expect run_command("report meeting --rules rules") == printed("""
+      {bridge_heading}
+
+        Vote 1, closed at 19:01:40
+          Ada Okafor   yes
+          Ben Hartley  yes
+          Dev Patel    abstain
+          Count: 2 yes, 0 no, 1 abstain
+          Quorum: 3 of 3, with 2 needed
+          Majority: 2 of 2, with 2 needed
+          Ada Okafor is counted, but was in no seat when this vote closed
+          Dev Patel is counted, but was in no seat when this vote closed
+
+        Result: CARRIED
+
+      No file of corrections was given.
+
+      """)
+  })
+}
+
+test "who had left follows the late conflicts, and no correction changes it" with scenarios {
+  retake = [open(1), press(1, :yes), press(2, :no), leave(1), leave(3), close(1)]
+  with_three(unanimous + retake + [declare(2, 1), open(1), close(1)], () => {
+    expect run_command(correct("Ada Okafor", "absent")).exit_code == 0
+    expect run_command(correct("Dev Patel", "yes")).exit_code == 0
+    report = run_command(corrected_report).stdout
+    expect report.count("in no seat") == 1
+    expect report.contains("""
+          Ben Hartley declared a conflict only after this vote closed
+          Ada Okafor is counted, but was in no seat when this vote closed
+
+        Vote 3, closed at 19:02:50, DISREGARDED
+      """)
   })
 }

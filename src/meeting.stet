@@ -4,10 +4,11 @@ import ./chamber { Chamber }
 import ./console { Event, QuestionNumber, Record }
 import ./history
 import ./remarks { Remark }
-import ./rules { Member, Rules }
+import ./rules { Member, MemberIndex, Rules }
 import ./tally { Position, RollCall }
 
-pub type Ending = closed(RollCall) | abandoned | left_open
+// `departed` lists those who are counted, but were in no seat at the close, in the rules' order.
+pub type Ending = closed(RollCall, departed: List<MemberIndex>) | abandoned | left_open
 
 pub data Vote {
   question: QuestionNumber,
@@ -45,10 +46,11 @@ pub BadRecord is Shown {
 
 // Says that a vote's roll call, if it has one, is what the records show when voting closed.
 spec fn Vote.is_faithful(self, records: [Record], members: [Member]) -> Bool {
-  :closed(roll_call) = @ending else return true
+  :closed(roll_call, departed) = @ending else return true
   @at < records.size
     and records[@at].event == :closed(@question)
     and is_roll_call(roll_call, @question, records[..@at], members)
+    and are_departed(departed, roll_call, records[..@at], members)
     and @is_empty == not history.has_press(records[..@at])
 }
 
@@ -67,11 +69,23 @@ spec fn is_roll_call(
   }
 }
 
+spec fn are_departed(
+  departed: [MemberIndex],
+  roll_call: [Position],
+  before: [Record],
+  members: [Member],
+) -> Bool {
+  every member, position in roll_call {
+    departed.has(member)
+      == (position.button is not none and not history.is_seated(before, members, member))
+  }
+}
+
 // Says that each close of voting has one roll call, and that the votes are in the records' order.
 spec fn are_complete(votes: [Vote], records: [Record]) -> Bool {
   (every at, record in records {
     if record.event is :closed(_) {
-      any vote in votes { vote.at == at and vote.ending is :closed(_) }
+      any vote in votes { vote.at == at and vote.ending is :closed(_, _) }
     }
   })
     and every later in 0..votes.size {
@@ -127,7 +141,10 @@ pub fn reconstruct(records: [Record], council: Rules) -> Meeting {
 
         // Without this step, the proof takes a long search.
         prove is_roll_call(roll_call, question, records[..at], council.members)
-        votes.push(Vote { question, at, time: record.time, ending: :closed(roll_call), is_empty })
+        departed = room.departed(roll_call)
+        prove are_departed(departed, roll_call, records[..at], council.members)
+        ending = Ending.closed(roll_call, departed)
+        votes.push(Vote { question, at, time: record.time, ending, is_empty })
         open = none
       }
       :abandoned(question) => {
@@ -177,7 +194,7 @@ fn problem_with(event: Event, business: Agenda, open: QuestionNumber?, council: 
 }
 
 fn Vote.is_closed_on(self, question: QuestionNumber) -> Bool {
-  @question == question and @ending is :closed(_)
+  @question == question and @ending is :closed(_, _)
 }
 
 // Returns the vote that decides a question. Of those on it that closed, that's the last one that

@@ -64,7 +64,13 @@ pub data Request {
 data Person { seat: Slot?, press: Button? = none, conflicts: List<Index> = [] }
 
 // A vote that didn't close has no stances.
-data Poll { question: Index, ending: Text, stances: List<Text> = [], press_count: Int = 0 }
+data Poll {
+  question: Index,
+  ending: Text,
+  stances: List<Text> = [],
+  seats: List<Slot?> = [],  // where each member was at the close
+  press_count: Int = 0,
+}
 
 pub type Model {
   pub readonly setup: Setup,
@@ -184,7 +190,15 @@ fn Model.hold(edit self, round: Round, is_cut_off: Bool) {
 fn Model.close_vote(edit self, question: Index) {
   @events.push(close(numbers[question]))
   stances = @people.map(person => @stance(person, question))
-  @polls.push(Poll { question, ending: "closed at {@clock()}", stances, press_count: @press_count })
+  seats = @people.map(person => person.seat)
+  @polls.push(Poll {
+    question,
+    ending: "closed at {@clock()}",
+    stances,
+    seats,
+    press_count: @press_count,
+  })
+
   for at, name in initials {
     if stances[at].starts_with("recused") and @people[at].press is not none {
       @note("Not counted: a press on question {numbers[question]} by {name}, who is recused")
@@ -370,7 +384,7 @@ fn Model.section(self, question: Index) -> Text {
     text.add(figures)
     if at == deciding {
       verdict = outcome
-      text.add(@late_conflicts(poll))
+      text.add(@late_conflicts(poll) + poll.leavers())
     }
   }
 
@@ -382,6 +396,17 @@ fn Model.late_conflicts(self, poll: Poll) -> Text {
   for member, person in @people {
     if @has_conflict(person, poll.question) and not poll.stances[member].starts_with("recused") {
       text.add("    {initials[member]} declared a conflict only after this vote closed\n")
+    }
+  }
+
+  text
+}
+
+fn Poll.leavers(self) -> Text {
+  var text = ""
+  for member, name in initials {
+    if @stances[member] is "yes" | "no" | "abstain" and @seats[member] is none {
+      text.add("    {name} is counted, but was in no seat when this vote closed\n")
     }
   }
 

@@ -64,7 +64,7 @@ spec fn gives_result(section: Str, question: Question, held: Meeting, council: R
 
 // The result comes from all of the meeting's votes, and the majority for the question's own kind.
 spec fn result_of(question: Question, held: Meeting, council: Rules) -> Str {
-  some(:closed(roll_call)) = meeting.deciding_vote(held.votes, question.number)?.ending
+  some(:closed(roll_call, _)) = meeting.deciding_vote(held.votes, question.number)?.ending
     else return "NOT DECIDED, as no vote was completed"
   majority = council.majorities.get(question.kind) else return ""  // Such a meeting is refused.
   match tally.decide(roll_call, council.quorum, majority).outcome {
@@ -94,7 +94,7 @@ fn question_section(question: Question, votes: [Vote], held: Meeting, council: R
     match vote.ending {
       :abandoned => text.add("abandoned at {clock_time(vote.time)}\n")
       :left_open => text.add("still open when the records end at {clock_time(vote.time)}\n")
-      :closed(roll_call) => {
+      :closed(roll_call, departed) => {
         deciding_at = deciding?.at else panic("a question with a closed vote is decided by one")
         text.add("closed at {clock_time(vote.time)}")
         if vote.at < deciding_at { text.add(", REPLACED by a later vote") }
@@ -103,13 +103,14 @@ fn question_section(question: Question, votes: [Vote], held: Meeting, council: R
         text.add(names(roll_call, council) + counts(roll_call, question, council))
         if vote.at == deciding_at {
           text.add(late_conflicts(roll_call, held.agenda.recused_from(question.number), council))
+          text.add(departures(departed, council))
         }
       }
     }
   }
 
   verdict: Str = match deciding?.ending {
-    some(:closed(roll_call)) => verdict_of(roll_call, question, council)
+    some(:closed(roll_call, _)) => verdict_of(roll_call, question, council)
     else => "NOT DECIDED, as no vote was completed"
   }
 
@@ -159,6 +160,16 @@ fn late_conflicts(roll_call: [Position], recused: Set<MemberIndex>, council: Rul
   for member, position in roll_call {
     if position.is_recused or not recused.has(member) { continue }
     text.add("    {council.members[member].name} declared a conflict only after this vote closed\n")
+  }
+
+  text
+}
+
+fn departures(departed: [MemberIndex], council: Rules) -> Text {
+  var text = ""
+  for member in departed {
+    name = council.members[member].name
+    text.add("    {name} is counted, but was in no seat when this vote closed\n")
   }
 
   text
