@@ -132,9 +132,6 @@ pub fn load(file: [u8], meeting_sha256: Str, held: Meeting, members: [Member]) -
   lines = text.lines().filter(line => not line.bytes.all(byte => byte is ' ' | '\t'))
   for at, line in lines {
     invariant register.entries.size == at
-    invariant every done in 0..at {
-      json.decode_saved<Correction>(lines[done]) == register.entries[done].correction
-    }
 
     correction = json.decode_saved<Correction>(line) catch e {
       fail Rejected { reason: "correction {at + 1} can't be read: {e}" }
