@@ -13,10 +13,15 @@ None.
 5. Majorities are exact. Nothing carries by rounding, without a quorum, or with nobody in favor.
 6. A correction is a separate record that says who made it, when and why. It never changes the
    console's file or an earlier correction.
-7. A damaged or unfinished file is never passed off as the whole meeting.
+7. A damaged or unfinished file is never passed off as the whole meeting, in a report or in minutes.
 8. Two names that differ only in how wide their spaces are never stand for two members.
 9. Blank lines never change what a file of corrections means, and adding a correction keeps every
    byte that was there.
+10. The minutes never disagree with the report. Each question appears exactly once, with the same
+    result, and each member is in exactly one group of its roll call, the one for their position in
+    the deciding vote.
+11. Corrections only add to the minutes: their own lines, and the roll call as corrected. Every other
+    line, "Amended by" included, is the same as with an empty file of corrections.
 
 ## Other rules
 - The order of the records says what came first. Their times are only printed.
@@ -56,7 +61,22 @@ None.
 - A file of corrections may have a byte order mark, CR LF line endings or no final line ending. A
   line that's empty, or holds only spaces and tabs, is passed over, and corrections are numbered without
   it. A file with any other broken line is refused whole, even with `--salvage`.
-- An option that's given twice is refused. `correct` takes one member, and `report` one file of
-  corrections.
+- An option that's given twice is refused. `correct` takes one member, and `report` and `minutes` one
+  file of corrections.
 - A name or a reason is one line, with at least one character that can be seen. A correction that's
   already saved is still read if its clerk or reason is invisible.
+- In the minutes, a member attended if they were ever identified in a seat, even if that was for no
+  vote. A group is one line, in the rules' order, and is left out if it's empty. Semicolons separate its
+  names, and one that's inside a name is printed as it is.
+- The minutes put questions in the order in which their deciding votes closed, and then those with no
+  completed vote, in the order moved. Votes are numbered and counted as in the report, with the
+  abandoned and unclosed ones.
+- "Amended by" lists a question's direct amendments that carried and are printed before it, in that
+  order. An amendment that carries after its question was decided isn't listed.
+- Between two decided questions, the minutes name each member who was in a seat when one deciding vote
+  closed, but not the other. The time is that of the last record before the later close that left them
+  with no seat, or gave them one when they had none. Being displaced by another card is leaving, and
+  moving straight to another seat is neither leaving nor joining. The lines follow the records' order,
+  and if one record gives two, the leaving comes first.
+- The minutes print a correction under its question, with the number that it has in the report. The
+  corrected result is DIFFERENT whenever its words are, so LOST differs from having no quorum.
