@@ -1,4 +1,5 @@
-// Writes out a meeting's roll calls, and the notes and corrections that follow them.
+// Writes out a meeting's roll calls, and the notes and corrections that follow them. The lines that
+// the minutes repeat are public, so that both have the same words.
 import printf
 import time
 import unicode
@@ -7,7 +8,7 @@ import ./corrections { Entry, Register }
 import ./listing { clock_time }
 import ./meeting { Meeting, Vote }
 import ./rules { Majority, MemberIndex, Rules }
-import ./tally { Outcome, Position }
+import ./tally { Outcome, Position, Tally }
 
 pub fn write<E>(
   held: Meeting,
@@ -44,14 +45,14 @@ pub fn write<E>(
 }
 
 // A claim can't name a callback's calls, so the output goes through this.
-fn emit<E>(text: Str, add: fn([u8]) fails E) { add(text) }
+pub fn emit<E>(text: Str, add: fn([u8]) fails E) { add(text) }
 
-fn heading(held: Meeting, council: Rules) -> Text {
+pub fn heading(held: Meeting, council: Rules) -> Text {
   began = held.began else return "{council.council}\n"
   "{council.council}, meeting of {time.date(began)}\n"
 }
 
-fn damage_warning(damage: Damage) -> Text {
+pub fn damage_warning(damage: Damage) -> Text {
   "\nINCOMPLETE: this report stops at {damage}.\n"
     + "Later business is missing, and any vote below may have been taken again.\n"
 }
@@ -79,12 +80,7 @@ fn question_section(question: Question, votes: [Vote], held: Meeting, council: R
   proved require votes == held.votes.filter(vote => vote.question == question.number)
   claim gives_result(result, question, held, council)
 
-  majority = majority_for(question, council)
-  form = if question.amends is some(amended) { "Amendment to question {amended}" } else { "Motion" }
-  var text = "\nQuestion {question.number}: {printf.replace_control_chars(question.title)}\n"
-  text.add("  {form} ({printf.replace_control_chars(question.kind)}), ")
-  text.add("needing {majority.needs} of the {majority.of.words}\n")
-
+  var text = question_heading(question, council)
   deciding = meeting.deciding_vote(votes, question.number)
   prove deciding == meeting.deciding_vote(held.votes, question.number)
   for index, vote in votes {
@@ -102,8 +98,9 @@ fn question_section(question: Question, votes: [Vote], held: Meeting, council: R
         text.add("\n")
         text.add(names(roll_call, council) + counts(roll_call, question, council))
         if vote.at == deciding_at {
-          text.add(late_conflicts(roll_call, held.agenda.recused_from(question.number), council))
-          text.add(departures(departed, council))
+          recused = held.agenda.recused_from(question.number)
+          text.add(late_conflicts(roll_call, recused, council, "    "))
+          text.add(departures(departed, council, "    "))
         }
       }
     }
@@ -111,10 +108,21 @@ fn question_section(question: Question, votes: [Vote], held: Meeting, council: R
 
   verdict: Str = match deciding?.ending {
     some(:closed(roll_call, _)) => verdict_of(roll_call, question, council)
-    else => "NOT DECIDED, as no vote was completed"
+    else => no_vote_completed
   }
 
   text + "\n  Result: {verdict}\n"
+}
+
+pub const no_vote_completed = "NOT DECIDED, as no vote was completed"
+
+pub fn question_heading(question: Question, council: Rules) -> Text {
+  majority = majority_for(question, council)
+  form = if question.amends is some(amended) { "Amendment to question {amended}" } else { "Motion" }
+  var text = "\nQuestion {question.number}: {printf.replace_control_chars(question.title)}\n"
+  text.add("  {form} ({printf.replace_control_chars(question.kind)}), ")
+  text.add("needing {majority.needs} of the {majority.of.words}\n")
+  text
 }
 
 fn notes_section(held: Meeting, council: Rules) -> Text {
@@ -130,13 +138,14 @@ fn notes_section(held: Meeting, council: Rules) -> Text {
 }
 
 const see_corrections = "  A clerk has corrected this roll call. See the corrections below.\n"
+pub const no_corrections_file = "\nNo file of corrections was given.\n"
 
 fn corrections_section(register: Register?, held: Meeting, council: Rules) -> Text {
-  kept = register else return "\nNo file of corrections was given.\n"
+  kept = register else return no_corrections_file
   if kept.entries.is_empty() { return "\nThere are no corrections.\n" }
 
   var text = "\nCorrections\n"
-  for at, entry in kept.entries { text.add(correction_lines(at + 1, entry, council)) }
+  for at, entry in kept.entries { text.add("\n" + correction_lines(at + 1, entry, council)) }
   for number, roll_call in kept.corrected {
     question = held.agenda.question(number) else panic("a question that was voted on was moved")
     text.add("\n  Question {number}, as corrected\n{counts(roll_call, question, council)}")
@@ -146,30 +155,36 @@ fn corrections_section(register: Register?, held: Meeting, council: Rules) -> Te
   text
 }
 
-fn correction_lines(number: Int, entry: Entry, council: Rules) -> Text {
+pub fn correction_lines(number: Int, entry: Entry, council: Rules) -> Text {
   correction = entry.correction
   when = "{time.date(correction.recorded_at)} at {clock_time(correction.recorded_at)} UTC"
-  "\n  Correction {number}, by {correction.clerk} on {when}\n"
+  "  Correction {number}, by {correction.clerk} on {when}\n"
     + "    Question {correction.question}: {council.members[entry.member].name}, "
     + "from \"{entry.was.words}\" to \"{correction.position.words}\"\n"
     + "    Reason: {correction.reason}\n"
 }
 
-fn late_conflicts(roll_call: [Position], recused: Set<MemberIndex>, council: Rules) -> Text {
+pub fn late_conflicts(
+  roll_call: [Position],
+  recused: Set<MemberIndex>,
+  council: Rules,
+  indent: Str,
+) -> Text {
   var text = ""
   for member, position in roll_call {
     if position.is_recused or not recused.has(member) { continue }
-    text.add("    {council.members[member].name} declared a conflict only after this vote closed\n")
+    name = council.members[member].name
+    text.add("{indent}{name} declared a conflict only after this vote closed\n")
   }
 
   text
 }
 
-fn departures(departed: [MemberIndex], council: Rules) -> Text {
+pub fn departures(departed: [MemberIndex], council: Rules, indent: Str) -> Text {
   var text = ""
   for member in departed {
     name = council.members[member].name
-    text.add("    {name} is counted, but was in no seat when this vote closed\n")
+    text.add("{indent}{name} is counted, but was in no seat when this vote closed\n")
   }
 
   text
@@ -194,18 +209,25 @@ fn counts(roll_call: [Position], question: Question, council: Rules) -> Text {
     if count > 0 or position.button is not none { "{count} {position.words}" } else { none }
   })
 
-  decision = tally.decide(roll_call, council.quorum, majority_for(question, council))
-  (quorum, majority) = (decision.quorum, decision.majority)
   "    Count: {totals.join(", ")}\n"
-    + "    Quorum: {quorum.reached} of {quorum.of}, with {quorum.needed} needed\n"
-    + "    Majority: {majority.reached} of {majority.of}, with {majority.needed} needed\n"
+    + quorum_and_majority(tally_of(roll_call, question, council), "    ")
+}
+
+pub fn quorum_and_majority(counted: Tally, indent: Str) -> Text {
+  (quorum, majority) = (counted.quorum, counted.majority)
+  "{indent}Quorum: {quorum.reached} of {quorum.of}, with {quorum.needed} needed\n"
+    + "{indent}Majority: {majority.reached} of {majority.of}, with {majority.needed} needed\n"
+}
+
+pub fn tally_of(roll_call: [Position], question: Question, council: Rules) -> Tally {
+  tally.decide(roll_call, council.quorum, majority_for(question, council))
 }
 
 fn verdict_of(roll_call: [Position], question: Question, council: Rules) -> Str {
-  outcome_words(tally.decide(roll_call, council.quorum, majority_for(question, council)).outcome)
+  outcome_words(tally_of(roll_call, question, council).outcome)
 }
 
-table outcome_words(outcome: Outcome) -> Str {
+pub table outcome_words(outcome: Outcome) -> Str {
   :carried   => "CARRIED"
   :lost      => "LOST"
   :no_quorum => "NOT DECIDED, as there was no quorum"
