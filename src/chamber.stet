@@ -11,6 +11,8 @@ pub type Chamber {
   presses: Map<MemberIndex, Button> = Map(),
 }
 
+pub type Direction = left | joined
+
 // Says that this is the chamber as these records leave it.
 pub spec fn Chamber.follows(self, records: [Record], members: [Member]) -> Bool {
   (every seat: Seat { @seats.get(seat) == history.occupant(records, members, seat) })
@@ -24,6 +26,23 @@ pub fn Chamber.new() -> Chamber { Chamber {} }
 pub fn Chamber.occupant(self, seat: Seat) -> MemberIndex? { @seats.get(seat) }
 
 pub fn Chamber.has_pressed(self, member: MemberIndex) -> Bool { @presses.has(member) }
+
+// Returns whom an event would leave with no seat, and then whom it would seat when they had none.
+pub fn Chamber.movers(self, event: Event, members: [Member]) -> List<(MemberIndex, Direction)> {
+  (seat, newcomer): (Seat, MemberIndex?) = match event {
+    :card_inserted(place, card) => (place, holder(members, card))
+    :card_removed(place) => (place, none)
+    else => return []
+  }
+
+  var movers = List<(MemberIndex, Direction)>()
+  if @occupant(seat) is some(member) and newcomer != member { movers.push((member, :left)) }
+  if newcomer is some(member) and not @seats.any((_, seated) => seated == member) {
+    movers.push((member, :joined))
+  }
+
+  movers
+}
 
 pub fn Chamber.apply(edit self, event: Event, members: [Member]) {
   claim every records: List<Record> {
