@@ -8,6 +8,7 @@ import ./console
 import ./corrections { Correction, Register }
 import ./listing
 import ./meeting { Meeting }
+import ./minutes
 import ./report
 import ./rules { Rules, VisibleLine }
 import ./tally { Position }
@@ -20,12 +21,21 @@ claim before report.write(held, damage, _, council, _) {
     and identical(used, council)
 }
 
+// So are the minutes.
+claim before minutes.write(held, damage, _, council, _) {
+  last read_meeting(_, used, _) returned source
+    and identical(source.held, held)
+    and source.damage == damage
+    and identical(used, council)
+}
+
 // No file is changed, except to add a correction.
 claim never uses files except [files.read, add_correction]
 
 // Turns a council chamber's button records into named roll calls.
 type Command =
   | report(meeting: cli.File, ReportOptions)    // print the roll calls
+  | minutes(meeting: cli.File, ReportOptions)   // print the votes as they go into the minutes
   | correct(meeting: cli.File, CorrectOptions)  // add a clerk's correction
   | records(meeting: cli.File)                  // list the console's records, just as they are
 
@@ -121,8 +131,11 @@ fn list_records(file: cli.File) {
   if recording.damage is some(damage) { fail refusal(file, "{damage}") }
 }
 
-fn print_report(file: cli.File, options: ReportOptions) {
+type Form = report | minutes
+
+fn print_report(file: cli.File, options: ReportOptions, form: Form) {
   claim before report.write(_, damage, _, _, _) { options.salvage or damage is none }
+  claim before minutes.write(_, damage, _, _, _) { options.salvage or damage is none }
 
   council = read_rules(options.rules)
   source = read_meeting(file, council, options.salvage)
@@ -132,7 +145,10 @@ fn print_report(file: cli.File, options: ReportOptions) {
     none
   }
 
-  print(add => report.write(source.held, source.damage, register, council, add))
+  print(add => match form {
+    :report => report.write(source.held, source.damage, register, council, add)
+    :minutes => minutes.write(source.held, source.damage, register, council, add)
+  })
 
   if source.damage is some(found) {
     fail Failure { exit: :incomplete, message: "{file}: the report stops at {found}" }
@@ -197,7 +213,8 @@ fn run(command: Command) {
   }
 
   match command {
-    :report(file, options) => print_report(file, options)
+    :report(file, options) => print_report(file, options, :report)
+    :minutes(file, options) => print_report(file, options, :minutes)
     :correct(file, options) => add_correction(file, options)
     :records(file) => list_records(file)
   }

@@ -643,3 +643,72 @@ test "who had left follows the late conflicts, and no correction changes it" wit
       """)
   })
 }
+
+// ## The minutes
+
+fn with_five(events: [Event], scene: fn()) {
+  others = `"Carmen Ruiz", "cards": [3]}, {"name": "Dev Patel", "cards": [4]}, `
+    + `{"name": "Lin, Grace", "cards": [5]`
+  with_three(events, () => {
+    write_file("rules", three_members.replace(`"Dev Patel", "cards": [3]`, others))
+    scene()
+  })
+}
+
+const plain_minutes = "minutes meeting --rules rules"
+const corrected_minutes = "minutes meeting --rules rules --corrections log"
+
+test "nobody attends by a card that isn't a member's" with scenarios {
+  with_five([sit(1, 99)], () => {
+    expect run_command(plain_minutes) == printed("""
+      Eastmere, meeting of 2027-01-05
+
+      Did not attend (5): Ada Okafor; Ben Hartley; Carmen Ruiz; Dev Patel; Lin, Grace
+
+      No file of corrections was given.
+
+      """)
+  })
+}
+
+test "minutes refuses what report does, in the same words" with scenarios {
+  with_tool(() => {
+    write_file("torn", example_meeting[..30])
+    write_file("odd", console_file([close(1), :adjourned]))
+    write_file("twice", example_rules.replace("102", "101"))
+    write_file("broken", "not a correction")
+    for arguments in [
+      "nothing --rules rules",
+      "rules --rules rules --salvage",
+      "torn --rules rules",
+      "odd --rules rules",
+      "meeting",
+      "meeting --rules twice",
+      "meeting --rules rules --rules rules",
+      "meeting --rules rules --corrections nothing",
+      "torn --rules rules --corrections broken --salvage",
+    ] {
+      answer = run_command("minutes {arguments}")
+      expect answer.exit_code != 0 and answer.stdout.is_empty()
+      expect answer == run_command("report {arguments}")
+    }
+  })
+}
+
+test "minutes from a damaged file are refused, or begin with the report's warning" (
+  at: Offset,
+  is_cut: Bool,
+) with scenarios {
+  var file = copy example_meeting
+  if is_cut { file.truncate(at) } else { file[at] ^= 1 }
+  with_tool(() => {
+    write_file("meeting", file)
+    expect run_command(plain_minutes) == run_command("report meeting --rules rules")
+
+    salvaged = run_command("{plain_minutes} --salvage")
+    report = run_command("report meeting --rules rules --salvage")
+    expect salvaged.exit_code == 4 and salvaged.stderr == report.stderr
+    expect salvaged.stdout.lines()[2].starts_with("INCOMPLETE")
+    expect salvaged.stdout.lines()[..5] == report.stdout.lines()[..5]
+  })
+}

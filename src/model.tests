@@ -1,4 +1,5 @@
-// A plain model of a meeting, which works out its whole report without any of the program's logic.
+// A plain model of a meeting, which works out its whole report and minutes without any of the
+// program's logic.
 import ./console { Button, Event }
 import ./fixtures { abandon, close, declare, leave, open, press, sit }
 import ./tally { Position }
@@ -61,7 +62,12 @@ pub data Request {
   reason: Reason,
 }
 
-data Person { seat: Slot?, press: Button? = none, conflicts: List<Index> = [] }
+data Person {
+  seat: Slot?,
+  press: Button? = none,
+  conflicts: List<Index> = [],
+  has_sat: Bool = false,
+}
 
 // A vote that didn't close has no stances.
 data Poll {
@@ -130,9 +136,10 @@ table owner(card: Slot) -> Index? {
 // ## The meeting
 
 // With `is_cut_off`, the meeting is adjourned during its last vote.
-pub fn Model.new(setup: Setup, rounds: [Round], is_cut_off: Bool) -> Model {
+// Only the first `seated_count` members are there at the start.
+pub fn Model.new(setup: Setup, rounds: [Round], is_cut_off: Bool, seated_count: Int = 4) -> Model {
   var model = Model { setup, people: List.filled(4, Person { seat: none }) }
-  for seat in 0..4 { model.act(:sits(u16(seat), u16(seat))) }
+  for seat in 0..seated_count { model.act(:sits(u16(seat), u16(seat))) }
   for at, round in rounds { model.hold(round, is_cut_off and at == rounds.size - 1) }
   model.move_up_to(3)
   model.events.push(:adjourned)
@@ -213,6 +220,7 @@ fn Model.act(edit self, act: Act) {
       @vacate(seat)
       if owner(card) is some(member) {
         @people[member].seat = seat
+        @people[member].has_sat = true
       } else {
         @note("Card {card} in seat {seat} belongs to no member")
       }
@@ -439,4 +447,23 @@ fn Setup.count(self, stances: [Text], item: Item) -> (Text, Text) {
     + "    Majority: {ayes} of {base}, with {majority} needed\n"
   if attending < quorum { return (figures, "NOT DECIDED, as there was no quorum") }
   (figures, if ayes >= majority { "CARRIED" } else { "LOST" })
+}
+
+// ## The minutes
+
+pub fn Model.minutes(self) -> Text {
+  marks: List<Text> = @people.map(person => if person.has_sat { "came" } else { "didn't" })
+  "Four, meeting of 2027-01-05\n\n"
+    + group("Attended", marks, "came")
+    + group("Did not attend", marks, "didn't")
+}
+
+// Lists the members who have the wanted mark.
+fn group(label: Str, marks: [Text], wanted: Str) -> Text {
+  var names = List<Text>()
+  for member, name in initials {
+    if marks[member] == wanted { names.push(name) }
+  }
+
+  if names.is_empty() { "" } else { "{label} ({names.size}): {names.join("; ")}\n" }
 }

@@ -1,8 +1,9 @@
-// Takes generated meetings, rules and corrections from their files to the printed report, and
-// compares all of it with a plain model's.
+// Takes generated meetings, rules and corrections from their files to the printed report and
+// minutes, and compares all of both with a plain model's.
 import ./corrections { Correction }
 import ./fixtures { console_file }
-import ./model { Model, Request, Round, Setup }
+import ./minutes
+import ./model { Index, Model, Request, Round, Setup }
 
 // When a vote closes on several recused members' presses, their notes may come in any order. So
 // this sorts those that end with the same record number.
@@ -48,6 +49,10 @@ fn expect_agreement(take plain: Model, requests: [Request]) {
   register = corrections.load(file, "abc", held, council.members)
   write(held, none, register, council, piece => output.add(piece.utf8_lossy()))
   expect comparable(output) == comparable(plain.report())
+
+  output.clear()
+  minutes.write(held, none, register, council, piece => output.add(piece.utf8_lossy()))
+  expect output == plain.minutes()
 }
 
 test "the whole report matches a plain model" (
@@ -56,6 +61,14 @@ test "the whole report matches a plain model" (
   is_cut_off: Bool,
 ) {
   expect_agreement(Model(setup, rounds, is_cut_off), [])
+}
+
+test "a meeting matches the model when some members come late, or never" (
+  setup: Setup,
+  rounds: List<Round>,
+  seated_count: Index,
+) {
+  expect_agreement(Model(setup, rounds, false, seated_count), [])
 }
 
 // Each one reads the whole file again, so a long list would be slow.
