@@ -2,9 +2,9 @@
 import server/scenarios {
   CommandResult, check_all_or_nothing, check_concurrent, read_file_bytes, run_command, write_file,
 }
-import ./console { Event }
+import ./console { Button, Event }
 import ./fixtures {
-  abandon, close, console_file, declare, example_rules, leave, motion, open, press, sit,
+  abandon, amendment, close, console_file, declare, example_rules, leave, motion, open, press, sit,
 }
 
 const example_meeting: [u8] = embed "../examples/meeting.cvf"
@@ -658,6 +658,14 @@ fn with_five(events: [Event], scene: fn()) {
 const plain_minutes = "minutes meeting --rules rules"
 const corrected_minutes = "minutes meeting --rules rules --corrections log"
 
+const three_seated: List<Event> = [sit(1, 1), sit(2, 2), sit(3, 3)]
+
+// A vote that closes after these buttons are pressed, from seat 1 on.
+fn vote(question: u16, buttons: [Button]) -> List<Event> {
+  presses = List.filled_by(buttons.size, at => press(u16(at + 1), buttons[at]))
+  [open(question)] + presses + [close(question)]
+}
+
 test "nobody attends by a card that isn't a member's" with scenarios {
   with_five([sit(1, 99)], () => {
     expect run_command(plain_minutes) == printed("""
@@ -710,5 +718,159 @@ test "minutes from a damaged file are refused, or begin with the report's warnin
     expect salvaged.exit_code == 4 and salvaged.stderr == report.stderr
     expect salvaged.stdout.lines()[2].starts_with("INCOMPLETE")
     expect salvaged.stdout.lines()[..5] == report.stdout.lines()[..5]
+  })
+}
+
+test "questions come as they were decided, each with the amendments that had carried"
+    with scenarios {
+  moved = [
+    motion(9, "Buy a van"),
+    motion(1, "Paint the hall"),
+    amendment(2, 1, "In green"),
+    amendment(3, 2, "Dark green"),
+    amendment(4, 1, "By May"),
+    amendment(5, 1, "Twice"),
+    amendment(6, 1, "And the gate"),
+    amendment(7, 9, "Secondhand"),
+    motion(8, "Sell the mower"),
+  ]
+  ayes: List<Button> = [:yes, :yes, :yes]
+  voting = vote(4, [:yes, :yes])
+    + vote(3, ayes)
+    + vote(5, [:yes, :no, :no])
+    + vote(2, [:yes, :yes, :no])
+    + [open(1), abandon(1)]
+    + vote(1, ayes)
+    + vote(6, ayes)
+    + vote(7, ayes)
+    + vote(1, [])
+    + [open(8), press(1, :yes), press(2, :yes), press(3, :yes), abandon(8)]
+  with_five(three_seated + moved + voting, () => {
+    write_file("log", "")
+    expect run_command(corrected_minutes) == printed("""
+      Eastmere, meeting of 2027-01-05
+
+      Attended (3): Ada Okafor; Ben Hartley; Carmen Ruiz
+      Did not attend (2): Dev Patel; Lin, Grace
+
+      Question 4: By May
+        Amendment to question 1 (ordinary), needing more than 1/2 of the votes cast
+        Result: CARRIED (vote 1 of 1, closed at 19:02:30)
+        For (2): Ada Okafor; Ben Hartley
+        Not voting (1): Carmen Ruiz
+        Absent (2): Dev Patel; Lin, Grace
+        Quorum: 3 of 5, with 3 needed
+        Majority: 2 of 2, with 2 needed
+
+      Question 3: Dark green
+        Amendment to question 2 (ordinary), needing more than 1/2 of the votes cast
+        Result: CARRIED (vote 1 of 1, closed at 19:03:20)
+        For (3): Ada Okafor; Ben Hartley; Carmen Ruiz
+        Absent (2): Dev Patel; Lin, Grace
+        Quorum: 3 of 5, with 3 needed
+        Majority: 3 of 3, with 2 needed
+
+      Question 5: Twice
+        Amendment to question 1 (ordinary), needing more than 1/2 of the votes cast
+        Result: LOST (vote 1 of 1, closed at 19:04:10)
+        For (1): Ada Okafor
+        Against (2): Ben Hartley; Carmen Ruiz
+        Absent (2): Dev Patel; Lin, Grace
+        Quorum: 3 of 5, with 3 needed
+        Majority: 1 of 3, with 2 needed
+
+      Question 2: In green
+        Amendment to question 1 (ordinary), needing more than 1/2 of the votes cast
+        Amended by question 3: Dark green
+        Result: CARRIED (vote 1 of 1, closed at 19:05:00)
+        For (2): Ada Okafor; Ben Hartley
+        Against (1): Carmen Ruiz
+        Absent (2): Dev Patel; Lin, Grace
+        Quorum: 3 of 5, with 3 needed
+        Majority: 2 of 3, with 2 needed
+
+      Question 1: Paint the hall
+        Motion (ordinary), needing more than 1/2 of the votes cast
+        Amended by question 4: By May
+        Amended by question 2: In green
+        Result: CARRIED (vote 2 of 3, closed at 19:06:10)
+        For (3): Ada Okafor; Ben Hartley; Carmen Ruiz
+        Absent (2): Dev Patel; Lin, Grace
+        Quorum: 3 of 5, with 3 needed
+        Majority: 3 of 3, with 2 needed
+
+      Question 6: And the gate
+        Amendment to question 1 (ordinary), needing more than 1/2 of the votes cast
+        Result: CARRIED (vote 1 of 1, closed at 19:07:00)
+        For (3): Ada Okafor; Ben Hartley; Carmen Ruiz
+        Absent (2): Dev Patel; Lin, Grace
+        Quorum: 3 of 5, with 3 needed
+        Majority: 3 of 3, with 2 needed
+
+      Question 7: Secondhand
+        Amendment to question 9 (ordinary), needing more than 1/2 of the votes cast
+        Result: CARRIED (vote 1 of 1, closed at 19:07:50)
+        For (3): Ada Okafor; Ben Hartley; Carmen Ruiz
+        Absent (2): Dev Patel; Lin, Grace
+        Quorum: 3 of 5, with 3 needed
+        Majority: 3 of 3, with 2 needed
+
+      Question 9: Buy a van
+        Motion (ordinary), needing more than 1/2 of the votes cast
+        Amended by question 7: Secondhand
+        Result: NOT DECIDED, as no vote was completed
+
+      Question 8: Sell the mower
+        Motion (ordinary), needing more than 1/2 of the votes cast
+        Result: NOT DECIDED, as no vote was completed
+
+      """)
+  })
+}
+
+test "minutes of an unfinished file need --salvage, and count the vote that's still open"
+    with scenarios {
+  with_five([], () => {
+    retake = [open(1), press(1, :no), press(2, :no)]
+    write_file(
+      "meeting",
+      console_file(three_seated + [bridge] + vote(1, [:yes, :yes, :no]) + retake),
+    )
+    damage = "record 13, at byte 203: the file ends before the meeting is adjourned"
+    expect run_command(plain_minutes)
+      == failed(1, "meeting: {damage} (--salvage reads what comes before it)")
+
+    minutes = """
+      Eastmere, meeting of 2027-01-05
+
+      INCOMPLETE: this report stops at record 13, at byte 203: the file ends before the meeting is adjourned.
+      Later business is missing, and any vote below may have been taken again.
+
+      Attended (3): Ada Okafor; Ben Hartley; Carmen Ruiz
+      Did not attend (2): Dev Patel; Lin, Grace
+
+      Question 1: Repair the bridge
+        Motion (ordinary), needing more than 1/2 of the votes cast
+        Result: CARRIED (vote 1 of 2, closed at 19:01:20)
+        For (2): Ada Okafor; Ben Hartley
+        Against (1): Carmen Ruiz
+        Absent (2): Dev Patel; Lin, Grace
+        Quorum: 3 of 5, with 3 needed
+        Majority: 2 of 3, with 2 needed
+
+      No file of corrections was given.
+
+      """
+    expect run_command("{plain_minutes} --salvage")
+      == CommandResult { ..failed(4, "meeting: the report stops at {damage}"), stdout: minutes }
+  })
+}
+
+test "an amendment's title can't add lines or escapes to the minutes" with scenarios {
+  odd = amendment(2, 1, "a\n\u{1b}b")
+  with_five(three_seated + [bridge, odd] + vote(2, [:yes]), () => {
+    minutes = run_command(plain_minutes).stdout
+    expect minutes.contains("\nQuestion 2: a\u{fffd}\u{fffd}b\n")
+    expect minutes.contains("\n  Amended by question 2: a\u{fffd}\u{fffd}b\n")
   })
 }

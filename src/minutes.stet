@@ -1,9 +1,24 @@
 // Writes out a meeting's votes as they go into the minutes.
-import ./console { Damage }
+import printf
+import ./console { Damage, Question, QuestionNumber }
 import ./corrections { Register }
-import ./meeting { Meeting }
+import ./listing { clock_time }
+import ./meeting { Meeting, Vote }
 import ./report { emit }
 import ./rules { MemberIndex, Rules }
+import ./tally { Position, RollCall }
+
+// The vote that decided a question.
+data Decision {
+  number: Int,       // among the votes on that question, counting from 1
+  vote_count: Size,  // how many of those there were
+  at: Size,          // the index of the record that closed it
+  time: Moment,
+  roll_call: RollCall,
+  departed: List<MemberIndex>,
+}
+
+data Item { question: Question, decision: Decision? }
 
 pub fn write<E>(
   held: Meeting,
@@ -15,7 +30,93 @@ pub fn write<E>(
   emit(report.heading(held, council), add)
   if damage is some(found) { emit(report.damage_warning(found), add) }
   emit(attendance(held, council), add)
+
+  var amendments = Map<QuestionNumber, Text>()  // each question's "Amended by" lines so far
+  for item in items(held) {
+    question = item.question
+    emit(question_block(item, amendments.get(question.number) else "", held, council), add)
+
+    decision = item.decision else continue
+    if question.amends is some(amended)
+        and report.tally_of(decision.roll_call, question, council).outcome is :carried {
+      title = printf.replace_control_chars(question.title)
+      amendments.get_or_insert(amended, "")
+        .add("  Amended by question {question.number}: {title}\n")
+    }
+  }
+
   if register is none { emit(report.no_corrections_file, add) }
+}
+
+// Returns the questions in the order in which their deciding votes closed. The sort is stable, so
+// those with no such vote end the list in the order that they were moved.
+fn items(held: Meeting) -> List<Item> {
+  votes_by_question = held.votes.group_by(vote => vote.question)
+  var found = held.agenda.questions.map(question => Item {
+    question,
+    decision: decision_on(question.number, votes_by_question.get(question.number) else []),
+  })
+
+  found.sort_by(item => (item.decision is none, item.decision?.at else 0))
+  found
+}
+
+// `votes` are all those on this question.
+fn decision_on(question: QuestionNumber, votes: [Vote]) -> Decision? {
+  deciding = try meeting.deciding_vote(votes, question)
+  :closed(roll_call, departed) = deciding.ending else panic("only a closed vote decides")
+  Decision {
+    number: votes.count(vote => vote.at <= deciding.at),
+    vote_count: votes.size,
+    at: deciding.at,
+    time: deciding.time,
+    roll_call,
+    departed,
+  }
+}
+
+fn question_block(item: Item, amendments: Str, held: Meeting, council: Rules) -> Text {
+  question = item.question
+  heading = report.question_heading(question, council) + amendments
+  decision = item.decision else return heading + "  Result: {report.no_vote_completed}\n"
+
+  counted = report.tally_of(decision.roll_call, question, council)
+  recused = held.agenda.recused_from(question.number)
+  heading
+    + "  Result: {report.outcome_words(counted.outcome)}"
+    + " (vote {decision.number} of {decision.vote_count}, closed at {clock_time(decision.time)})\n"
+    + groups(decision.roll_call, council, "  ")
+    + report.quorum_and_majority(counted, "  ")
+    + report.late_conflicts(decision.roll_call, recused, council, "  ")
+    + report.departures(decision.departed, council, "  ")
+}
+
+fn groups(roll_call: [Position], council: Rules, indent: Str) -> Text {
+  var text = ""
+  for position in Position.all {
+    text.add(group(indent + label_of(position), members_at(position, roll_call), council))
+  }
+
+  text
+}
+
+fn members_at(position: Position, roll_call: [Position]) -> List<MemberIndex> {
+  var members = List<MemberIndex>()
+  for member, own in roll_call {
+    if own == position { members.push(member) }
+  }
+
+  members
+}
+
+table label_of(position: Position) -> Str {
+  :yes            => "For"
+  :no             => "Against"
+  :abstain        => "Abstained"
+  :not_voting     => "Not voting"
+  :recused        => "Recused"
+  :recused_absent => "Recused and absent"
+  :absent         => "Absent"
 }
 
 fn attendance(held: Meeting, council: Rules) -> Text {

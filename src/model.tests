@@ -363,7 +363,7 @@ fn Model.corrections(self) -> Text {
   text
 }
 
-fn Model.section(self, question: Index) -> Text {
+fn Model.heading(self, question: Index) -> Text {
   item = @setup.items[question]
   form = if @setup.parent(question) is some(parent) {
     "Amendment to question {numbers[parent]}"
@@ -371,9 +371,13 @@ fn Model.section(self, question: Index) -> Text {
     "Motion"
   }
 
-  var text = "\nQuestion {numbers[question]}: Title {question}\n"
-  text.add("  {form} (kind {question}), needing {item.share.words()} of the {item.base.words}\n")
+  "\nQuestion {numbers[question]}: Title {question}\n"
+    + "  {form} (kind {question}), needing {item.share.words()} of the {item.base.words}\n"
+}
 
+fn Model.section(self, question: Index) -> Text {
+  item = @setup.items[question]
+  var text = @heading(question)
   polls = @polls.filter(poll => poll.question == question)
   var verdict = "NOT DECIDED, as no vote was completed"
   for at, poll in polls {
@@ -453,9 +457,61 @@ fn Setup.count(self, stances: [Text], item: Item) -> (Text, Text) {
 
 pub fn Model.minutes(self) -> Text {
   marks: List<Text> = @people.map(person => if person.has_sat { "came" } else { "didn't" })
-  "Four, meeting of 2027-01-05\n\n"
+  var text = "Four, meeting of 2027-01-05\n\n"
     + group("Attended", marks, "came")
     + group("Did not attend", marks, "didn't")
+
+  var decided = List<Poll>()
+  for at, poll in @polls {
+    own = @polls.filter(other => other.question == poll.question)
+    place = @polls[..at].count(other => other.question == poll.question)
+    if decider(own) != place { continue }
+
+    text.add(@heading(poll.question) + @amendments(poll.question, decided))
+    text.add("  Result: {@outcome(poll.question, poll.stances)} ")
+    text.add("(vote {place + 1} of {own.size}, {poll.ending})\n")
+    lines = @grouped(poll.question, poll.stances) + @late_conflicts(poll) + poll.leavers()
+    text.add(lines.replace("    ", "  "))
+    decided.push(poll)
+  }
+
+  for question in 0..4 {
+    if decided.any(poll => poll.question == question) { continue }
+    text.add(@heading(question) + @amendments(question, decided))
+    text.add("  Result: NOT DECIDED, as no vote was completed\n")
+  }
+
+  text
+}
+
+fn Model.outcome(self, question: Index, stances: [Text]) -> Text {
+  @setup.count(stances, @setup.items[question]).1
+}
+
+fn Model.amendments(self, question: Index, decided: [Poll]) -> Text {
+  var text = ""
+  for poll in decided {
+    if @setup.parent(poll.question) == question
+        and @outcome(poll.question, poll.stances) == "CARRIED" {
+      text.add("  Amended by question {numbers[poll.question]}: Title {poll.question}\n")
+    }
+  }
+
+  text
+}
+
+// Returns a roll call's groups, and its Quorum and Majority lines.
+fn Model.grouped(self, question: Index, stances: [Text]) -> Text {
+  (figures, _) = @setup.count(stances, @setup.items[question])
+  group("    For", stances, "yes")
+    + group("    Against", stances, "no")
+    + group("    Abstained", stances, "abstain")
+    + group("    Not voting", stances, "not voting")
+    + group("    Recused", stances, "recused")
+    + group("    Recused and absent", stances, "recused and absent")
+    + group("    Absent", stances, "absent")
+    + figures.lines()[1..].join("\n")
+    + "\n"
 }
 
 // Lists the members who have the wanted mark.
