@@ -3,7 +3,7 @@ import printf
 import ./console { Damage, Question, QuestionNumber }
 import ./corrections { Register }
 import ./listing { clock_time }
-import ./meeting { Meeting, Vote }
+import ./meeting { Meeting, Movement, Vote }
 import ./report { emit }
 import ./rules { MemberIndex, Rules }
 import ./tally { Position, RollCall }
@@ -32,7 +32,13 @@ pub fn write<E>(
   emit(attendance(held, council), add)
 
   var amendments = Map<QuestionNumber, Text>()  // each question's "Amended by" lines so far
+  var previous_close: Size? = none
   for item in items(held) {
+    if replace(edit previous_close, item.decision?.at) is some(from)
+        and item.decision is some(next) {
+      emit(comings_and_goings(lasting(held.movements, from, next.at), council), add)
+    }
+
     question = item.question
     emit(question_block(item, amendments.get(question.number) else "", held, council), add)
 
@@ -73,6 +79,37 @@ fn decision_on(question: QuestionNumber, votes: [Vote]) -> Decision? {
     roll_call,
     departed,
   }
+}
+
+// Returns the last movement of each member who was in a seat at one of two closes of voting, but
+// not at the other. `from` and `to` are the indexes of those records.
+fn lasting(movements: [Movement], from: Size, to: Size) -> List<Movement> {
+  first = movements.partition_point(movement => movement.at < from)
+  end = movements.partition_point(movement => movement.at < to)
+
+  // A member leaves and joins by turns, so each second movement undoes the one before it.
+  var kept = List<Movement>()
+  for movement in movements[first..end] {
+    if kept.find_where(earlier => earlier.member == movement.member) is some(undone) {
+      _ = kept.remove(undone)
+    } else {
+      kept.push(movement)
+    }
+  }
+
+  kept
+}
+
+fn comings_and_goings(movements: [Movement], council: Rules) -> Text {
+  if movements.is_empty() { return "" }
+
+  var text = "\n"
+  for movement in movements {
+    name = council.members[movement.member].name
+    text.add("{name} {movement.direction.name} at {clock_time(movement.time)}\n")
+  }
+
+  text
 }
 
 fn question_block(item: Item, amendments: Str, held: Meeting, council: Rules) -> Text {

@@ -67,14 +67,18 @@ data Person {
   press: Button? = none,
   conflicts: List<Index> = [],
   has_sat: Bool = false,
+  left: Stamp? = none,    // the last record that left them with no seat
+  joined: Stamp? = none,  // the last that gave them one when they had none
 }
+
+data Stamp { record_number: Int, clock: Text }
 
 // A vote that didn't close has no stances.
 data Poll {
   question: Index,
   ending: Text,
   stances: List<Text> = [],
-  seats: List<Slot?> = [],  // where each member was at the close
+  people: List<Person> = [],  // as they were at the close
   press_count: Int = 0,
 }
 
@@ -197,12 +201,11 @@ fn Model.hold(edit self, round: Round, is_cut_off: Bool) {
 fn Model.close_vote(edit self, question: Index) {
   @events.push(close(numbers[question]))
   stances = @people.map(person => @stance(person, question))
-  seats = @people.map(person => person.seat)
   @polls.push(Poll {
     question,
     ending: "closed at {@clock()}",
     stances,
-    seats,
+    people: @people,
     press_count: @press_count,
   })
 
@@ -214,6 +217,16 @@ fn Model.close_vote(edit self, question: Index) {
 }
 
 fn Model.act(edit self, act: Act) {
+  had_seat = @people.map(person => person.seat is not none)
+  @carry_out(act)
+  stamp = Stamp { record_number: @events.size, clock: @clock() }
+  for member, edit person in @people {
+    if had_seat[member] and person.seat is none { person.left = stamp }
+    if not had_seat[member] and person.seat is not none { person.joined = stamp }
+  }
+}
+
+fn Model.carry_out(edit self, act: Act) {
   match act {
     :sits(seat, card) => {
       @events.push(sit(seat, card))
@@ -417,7 +430,7 @@ fn Model.late_conflicts(self, poll: Poll) -> Text {
 fn Poll.leavers(self) -> Text {
   var text = ""
   for member, name in initials {
-    if @stances[member] is "yes" | "no" | "abstain" and @seats[member] is none {
+    if @stances[member] is "yes" | "no" | "abstain" and @people[member].seat is none {
       text.add("    {name} is counted, but was in no seat when this vote closed\n")
     }
   }
@@ -467,6 +480,7 @@ pub fn Model.minutes(self) -> Text {
     place = @polls[..at].count(other => other.question == poll.question)
     if decider(own) != place { continue }
 
+    if decided.last() is some(previous) { text.add(poll.changes_since(previous)) }
     text.add(@heading(poll.question) + @amendments(poll.question, decided))
     text.add("  Result: {@outcome(poll.question, poll.stances)} ")
     text.add("(vote {place + 1} of {own.size}, {poll.ending})\n")
@@ -482,6 +496,20 @@ pub fn Model.minutes(self) -> Text {
   }
 
   text
+}
+
+fn Poll.changes_since(self, previous: Poll) -> Text {
+  var lines = List<(Int, Bool, Text)>()
+  for member, person in @people {
+    is_seated = person.seat is not none
+    if is_seated == (previous.people[member].seat is not none) { continue }
+
+    (last, verb) = if is_seated { (person.joined, "joined") } else { (person.left, "left") }
+    stamp = last else panic("some record made the difference")
+    lines.push((stamp.record_number, is_seated, "{initials[member]} {verb} at {stamp.clock}\n"))
+  }
+
+  if lines.is_empty() { "" } else { "\n" + lines.sorted().map(line => line.2).join("") }
 }
 
 fn Model.outcome(self, question: Index, stances: [Text]) -> Text {
