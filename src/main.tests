@@ -408,13 +408,14 @@ fn with_three(events: [Event], scene: fn()) {
   })
 }
 
-// Returns a correction on question 1 as it's saved, without its line ending.
-fn saved_line(member: Str, to: Str, reason: Str = "Wrong button") -> Text {
+// Returns a correction as it's saved, without its line ending.
+fn saved_line(member: Str, to: Str, reason: Str = "Wrong button", question: Int = 1) -> Text {
   digest = codec.hex(sha256.sha256(read_file_bytes("meeting") else panic("there's a meeting")))
   `{"meeting_sha256":"`
     + digest
     + `","recorded_at":"2027-01-06T09:00:00Z","clerk":"Jo Marsh",`
-    + "\"reason\":\"{reason}\",\"question\":1,\"member\":\"{member}\",\"position\":\"{to}\"}"
+    + "\"reason\":\"{reason}\",\"question\":{question},"
+    + "\"member\":\"{member}\",\"position\":\"{to}\"}"
 }
 
 const bridge_heading = """
@@ -972,6 +973,68 @@ test "minutes say who came or went between decisions, but not who only moved or 
         Majority: 1 of 1, with 1 needed
 
       No file of corrections was given.
+
+      """)
+  })
+}
+
+test "each correction goes under its question, with the roll call that it would give"
+    with scenarios {
+  events = three_seated
+    + [sit(4, 4), sit(5, 5), depot, five_years]
+    + vote(2, [:yes, :yes, :yes, :no, :no])
+    + [leave(5)]
+    + vote(1, [:yes, :yes, :yes, :no])
+  with_five(events, () => {
+    saved = [
+      saved_line("Lin, Grace", "abstain", "Her card slipped out"),
+      saved_line("Carmen Ruiz", "no", question: 2),
+      saved_line("Lin, Grace", "no", "Checked the tape").replace("Jo Marsh", "Sam Reed"),
+    ]
+    write_file("log", saved.join("\n") + "\n")
+    expect run_command(corrected_minutes) == printed("""
+      Eastmere, meeting of 2027-01-05
+
+      Attended (5): Ada Okafor; Ben Hartley; Carmen Ruiz; Dev Patel; Lin, Grace
+
+      Question 2: Limit it to five years
+        Amendment to question 1 (ordinary), needing more than 1/2 of the votes cast
+        Result: CARRIED (vote 1 of 1, closed at 19:02:10)
+        For (3): Ada Okafor; Ben Hartley; Carmen Ruiz
+        Against (2): Dev Patel; Lin, Grace
+        Quorum: 5 of 5, with 3 needed
+        Majority: 3 of 5, with 3 needed
+        Correction 2, by Jo Marsh on 2027-01-06 at 09:00:00 UTC
+          Question 2: Carmen Ruiz, from "yes" to "no"
+          Reason: Wrong button
+        As corrected, the result would be DIFFERENT: LOST
+          For (2): Ada Okafor; Ben Hartley
+          Against (3): Carmen Ruiz; Dev Patel; Lin, Grace
+          Quorum: 5 of 5, with 3 needed
+          Majority: 2 of 5, with 3 needed
+
+      Lin, Grace left at 19:02:20
+
+      Question 1: Lease the depot
+        Motion (ordinary), needing more than 1/2 of the votes cast
+        Amended by question 2: Limit it to five years
+        Result: CARRIED (vote 1 of 1, closed at 19:03:20)
+        For (3): Ada Okafor; Ben Hartley; Carmen Ruiz
+        Against (1): Dev Patel
+        Absent (1): Lin, Grace
+        Quorum: 4 of 5, with 3 needed
+        Majority: 3 of 4, with 3 needed
+        Correction 1, by Jo Marsh on 2027-01-06 at 09:00:00 UTC
+          Question 1: Lin, Grace, from "absent" to "abstain"
+          Reason: Her card slipped out
+        Correction 3, by Sam Reed on 2027-01-06 at 09:00:00 UTC
+          Question 1: Lin, Grace, from "abstain" to "no"
+          Reason: Checked the tape
+        As corrected, the result would be the same: CARRIED
+          For (3): Ada Okafor; Ben Hartley; Carmen Ruiz
+          Against (2): Dev Patel; Lin, Grace
+          Quorum: 5 of 5, with 3 needed
+          Majority: 3 of 5, with 3 needed
 
       """)
   })

@@ -6,7 +6,7 @@ import ./listing { clock_time }
 import ./meeting { Meeting, Movement, Vote }
 import ./report { emit }
 import ./rules { MemberIndex, Rules }
-import ./tally { Position, RollCall }
+import ./tally { Outcome, Position, RollCall }
 
 // The vote that decided a question.
 data Decision {
@@ -31,6 +31,7 @@ pub fn write<E>(
   if damage is some(found) { emit(report.damage_warning(found), add) }
   emit(attendance(held, council), add)
 
+  corrections = corrections_by_question(register, council)
   var amendments = Map<QuestionNumber, Text>()  // each question's "Amended by" lines so far
   var previous_close: Size? = none
   for item in items(held) {
@@ -43,8 +44,13 @@ pub fn write<E>(
     emit(question_block(item, amendments.get(question.number) else "", held, council), add)
 
     decision = item.decision else continue
-    if question.amends is some(amended)
-        and report.tally_of(decision.roll_call, question, council).outcome is :carried {
+    outcome = report.tally_of(decision.roll_call, question, council).outcome
+    if corrections.get(question.number) is some(lines) { emit(lines, add) }
+    if register is some(kept) and kept.corrected.get(question.number) is some(roll_call) {
+      emit(as_corrected(roll_call, outcome, question, council), add)
+    }
+
+    if question.amends is some(amended) and outcome is :carried {
       title = printf.replace_control_chars(question.title)
       amendments.get_or_insert(amended, "")
         .add("  Amended by question {question.number}: {title}\n")
@@ -126,6 +132,30 @@ fn question_block(item: Item, amendments: Str, held: Meeting, council: Rules) ->
     + report.quorum_and_majority(counted, "  ")
     + report.late_conflicts(decision.roll_call, recused, council, "  ")
     + report.departures(decision.departed, council, "  ")
+}
+
+fn corrections_by_question(register: Register?, council: Rules) -> Map<QuestionNumber, Text> {
+  var lines = Map<QuestionNumber, Text>()
+  kept = register else return lines
+  for at, entry in kept.entries {
+    edit own = lines.get_or_insert(entry.correction.question, "")
+    own.add(report.correction_lines(at + 1, entry, council))
+  }
+
+  lines
+}
+
+fn as_corrected(
+  roll_call: [Position],
+  recorded: Outcome,
+  question: Question,
+  council: Rules,
+) -> Text {
+  counted = report.tally_of(roll_call, question, council)
+  comparison = if counted.outcome == recorded { "the same" } else { "DIFFERENT" }
+  "  As corrected, the result would be {comparison}: {report.outcome_words(counted.outcome)}\n"
+    + groups(roll_call, council, "    ")
+    + report.quorum_and_majority(counted, "    ")
 }
 
 fn groups(roll_call: [Position], council: Rules, indent: Str) -> Text {

@@ -358,11 +358,7 @@ fn Model.corrections(self) -> Text {
 
   var text = "\nCorrections\n", questions = List<Index>()
   for at, request in @granted {
-    before = @corrected(request.question, @granted[..at]) else panic("it was granted")
-    text.add("\n  Correction {at + 1}, by {request.clerk.name} on 1970-01-01 at 00:00:00 UTC\n")
-    text.add("    Question {numbers[request.question]}: {initials[request.member]}, ")
-    text.add("from \"{before[request.member]}\" to \"{request.stance()}\"\n")
-    text.add("    Reason: {request.reason.name}\n")
+    text.add("\n" + @correction(at))
     questions.push_unique(request.question)
   }
 
@@ -374,6 +370,15 @@ fn Model.corrections(self) -> Text {
   }
 
   text
+}
+
+fn Model.correction(self, at: Int) -> Text {
+  request = @granted[at]
+  before = @corrected(request.question, @granted[..at]) else panic("it was granted")
+  "  Correction {at + 1}, by {request.clerk.name} on 1970-01-01 at 00:00:00 UTC\n"
+    + "    Question {numbers[request.question]}: {initials[request.member]}, "
+    + "from \"{before[request.member]}\" to \"{request.stance()}\"\n"
+    + "    Reason: {request.reason.name}\n"
 }
 
 fn Model.heading(self, question: Index) -> Text {
@@ -485,7 +490,7 @@ pub fn Model.minutes(self) -> Text {
     text.add("  Result: {@outcome(poll.question, poll.stances)} ")
     text.add("(vote {place + 1} of {own.size}, {poll.ending})\n")
     lines = @grouped(poll.question, poll.stances) + @late_conflicts(poll) + poll.leavers()
-    text.add(lines.replace("    ", "  "))
+    text.add(lines.replace("    ", "  ") + @corrections_to(poll))
     decided.push(poll)
   }
 
@@ -510,6 +515,22 @@ fn Poll.changes_since(self, previous: Poll) -> Text {
   }
 
   if lines.is_empty() { "" } else { "\n" + lines.sorted().map(line => line.2).join("") }
+}
+
+fn Model.corrections_to(self, poll: Poll) -> Text {
+  var text = ""
+  for at, request in @granted {
+    if request.question == poll.question { text.add(@correction(at)) }
+  }
+
+  if text.is_empty() { return "" }
+
+  stances = @corrected(poll.question, @granted) else panic("it was granted")
+  outcome = @outcome(poll.question, stances)
+  word = if outcome == @outcome(poll.question, poll.stances) { "the same" } else { "DIFFERENT" }
+  text
+    + "  As corrected, the result would be {word}: {outcome}\n"
+    + @grouped(poll.question, stances)
 }
 
 fn Model.outcome(self, question: Index, stances: [Text]) -> Text {

@@ -53,6 +53,14 @@ fn expect_agreement(take plain: Model, requests: [Request]) {
   output.clear()
   minutes.write(held, none, register, council, piece => output.add(piece.utf8_lossy()))
   expect output == plain.minutes()
+
+  // Corrections only add their own lines to the minutes. No other line is indented twice.
+  var uncorrected = ""
+  empty = corrections.load([], "abc", held, council.members)
+  minutes.write(held, none, empty, council, piece => uncorrected.add(piece.utf8_lossy()))
+  added = ["  Correction ", "  As corrected, ", "    "]
+  expect output.lines().filter(line => not added.any(start => line.starts_with(start)))
+    == uncorrected.lines()
 }
 
 test "the whole report matches a plain model" (
