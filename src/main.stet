@@ -22,8 +22,9 @@ claim before report.write(held, damage, _, council, _) {
 }
 
 // So are the minutes.
-claim before minutes.write(held, damage, _, council, _) {
+claim before minutes.write(records, held, damage, _, council, _) {
   last read_meeting(_, used, _) returned source
+    and source.records == records
     and identical(source.held, held)
     and source.damage == damage
     and identical(used, council)
@@ -87,13 +88,19 @@ fn read_rules(file: cli.File) -> Rules {
   rules.parse(contents) catch e { fail refusal(file, e.reason) }
 }
 
-data MeetingFile { held: Meeting, damage: console.Damage?, digest: Text }
+data MeetingFile {
+  records: List<console.Record>,
+  held: Meeting,
+  damage: console.Damage?,
+  digest: Text,
+}
 
 fn read_meeting(file: cli.File, council: Rules, salvage: Bool) -> MeetingFile {
   claim if succeeds { salvage or result.damage is none }
   claim if succeeds {
     any read_input(_) returned contents {
       console.decode(contents).damage == result.damage
+        and console.decode(contents).records == result.records
         and identical(meeting.reconstruct(console.decode(contents).records, council), result.held)
     }
   }
@@ -105,7 +112,8 @@ fn read_meeting(file: cli.File, council: Rules, salvage: Bool) -> MeetingFile {
   }
 
   held = meeting.reconstruct(recording.records, council) catch e { fail refusal(file, "{e}") }
-  MeetingFile { held, damage: recording.damage, digest: codec.hex(sha256.sha256(contents)) }
+  digest = codec.hex(sha256.sha256(contents))
+  MeetingFile { records: take recording.records, held, damage: recording.damage, digest }
 }
 
 fn load_corrections(
@@ -135,7 +143,7 @@ type Form = report | minutes
 
 fn print_report(file: cli.File, options: ReportOptions, form: Form) {
   claim before report.write(_, damage, _, _, _) { options.salvage or damage is none }
-  claim before minutes.write(_, damage, _, _, _) { options.salvage or damage is none }
+  claim before minutes.write(_, _, damage, _, _, _) { options.salvage or damage is none }
 
   council = read_rules(options.rules)
   source = read_meeting(file, council, options.salvage)
@@ -147,7 +155,7 @@ fn print_report(file: cli.File, options: ReportOptions, form: Form) {
 
   print(add => match form {
     :report => report.write(source.held, source.damage, register, council, add)
-    :minutes => minutes.write(source.held, source.damage, register, council, add)
+    :minutes => minutes.write(source.records, source.held, source.damage, register, council, add)
   })
 
   if source.damage is some(found) {

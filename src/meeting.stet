@@ -1,6 +1,6 @@
 // Replays the console's records, to find each vote and its roll call.
 import ./agenda { Agenda }
-import ./chamber { Chamber, Direction }
+import ./chamber { Chamber }
 import ./console { Event, QuestionNumber, Record }
 import ./history
 import ./remarks { Remark }
@@ -20,16 +20,7 @@ pub data Vote {
 
 pub data Note { record_number: Int, time: Moment, remark: Remark }
 
-// The record at index `at` left a member with no seat, or gave them one when they had none.
-pub data Movement { at: Size, time: Moment, member: MemberIndex, direction: Direction }
-
-pub data Meeting {
-  began: Moment?,
-  agenda: Agenda,
-  votes: List<Vote>,
-  notes: List<Note>,
-  movements: List<Movement>,
-}
+pub data Meeting { began: Moment?, agenda: Agenda, votes: List<Vote>, notes: List<Note> }
 
 // Something that the records can't mean. To go on would be to guess at who voted on what.
 pub type Problem =
@@ -120,7 +111,7 @@ pub fn reconstruct(records: [Record], council: Rules) -> Meeting {
   claim if succeeds { are_complete(result.votes, records) }
 
   var room = Chamber(), business = Agenda(), votes = List<Vote>(), notes = List<Note>()
-  var open: QuestionNumber? = none, is_empty = true, movements = List<Movement>()
+  var open: QuestionNumber? = none, is_empty = true
   for at, record in records {
     invariant history.is_valid(records[..at], council)
     invariant open == history.open_question(records[..at])
@@ -137,10 +128,6 @@ pub fn reconstruct(records: [Record], council: Rules) -> Meeting {
 
     for remark in remarks.about(record.event, open, room, business, council.members) {
       notes.push(Note { record_number: at + 1, time: record.time, remark })
-    }
-
-    for (member, direction) in room.movers(record.event, council.members) {
-      movements.push(Movement { at, time: record.time, member, direction })
     }
 
     match record.event {
@@ -176,7 +163,7 @@ pub fn reconstruct(records: [Record], council: Rules) -> Meeting {
     votes.push(Vote { question, at, time: records[at].time, ending: :left_open, is_empty })
   }
 
-  Meeting { began: records.first()?.time, agenda: business, votes, notes, movements }
+  Meeting { began: records.first()?.time, agenda: business, votes, notes }
 }
 
 fn problem_with(event: Event, business: Agenda, open: QuestionNumber?, council: Rules) -> Problem? {

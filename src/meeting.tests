@@ -1,6 +1,4 @@
-import ./fixtures {
-  abandon, amendment, close, council, declare, leave, motion, open, press, sit, timed,
-}
+import ./fixtures { abandon, amendment, close, council, declare, motion, open, press, sit, timed }
 
 fn meeting_of(events: [Event]) -> Meeting {
   reconstruct(timed([sit(1, 101), sit(2, 102), motion(1)] + events), council())
@@ -54,23 +52,6 @@ test "a conflict that's declared during a vote cancels the member's press" {
 test "a conflict that's declared after a vote only applies if it's taken again" {
   expect decided(first_vote + [declare(101, 1)]) is some([:yes, :no])
   expect decided(first_vote + [declare(101, 1)] + first_vote) is some([:recused, :no])
-}
-
-// Returns who came and went, after the first two members had sat down.
-fn movers(events: [Event]) -> List<(MemberIndex, Direction)> {
-  meeting_of(events).movements[2..].map(movement => (movement.member, movement.direction))
-}
-
-test "a member leaves when their card is removed or displaced, and before the newcomer joins" {
-  expect movers([each(leave(1), sit(1, 999)), leave(1)]) == [(0, :left)]
-  expect movers([sit(2, 103)]) == [(1, :left), (2, :joined)]
-  expect movers([leave(1), sit(2, 201)]) == [(0, :left), (1, :left), (0, :joined)]
-}
-
-test "moving straight to another seat is neither leaving nor joining" {
-  expect movers([sit(each(1, 3), each(101, 201))]).is_empty()
-  expect movers([sit(3, 101), each(leave(1), sit(1, 999))]).is_empty()
-  expect movers([sit(2, 101)]) == [(1, :left)]
 }
 
 fn refusal(events: [Event]) -> Text {

@@ -1,9 +1,10 @@
 // Writes out a meeting's votes as they go into the minutes.
 import printf
-import ./console { Damage, Question, QuestionNumber }
+import ./attendance { Movement }
+import ./console { Damage, Question, QuestionNumber, Record }
 import ./corrections { Register }
 import ./listing { clock_time }
-import ./meeting { Meeting, Movement, Vote }
+import ./meeting { Meeting, Vote }
 import ./report { emit }
 import ./rules { MemberIndex, Rules }
 import ./tally { Outcome, Position, RollCall }
@@ -21,6 +22,7 @@ data Decision {
 data Item { question: Question, decision: Decision? }
 
 pub fn write<E>(
+  records: [Record],
   held: Meeting,
   damage: Damage?,
   register: Register?,
@@ -29,7 +31,9 @@ pub fn write<E>(
 ) {
   emit(report.heading(held, council), add)
   if damage is some(found) { emit(report.damage_warning(found), add) }
-  emit(attendance(held, council), add)
+
+  movements = attendance.movements(records, council.members)
+  emit(attendance_block(movements, council), add)
 
   corrections = corrections_by_question(register, council)
   var amendments = Map<QuestionNumber, Text>()  // each question's "Amended by" lines so far
@@ -37,7 +41,7 @@ pub fn write<E>(
   for item in items(held) {
     if replace(edit previous_close, item.decision?.at) is some(from)
         and item.decision is some(next) {
-      emit(comings_and_goings(lasting(held.movements, from, next.at), council), add)
+      emit(comings_and_goings(attendance.lasting(movements, from, next.at), council), add)
     }
 
     question = item.question
@@ -85,25 +89,6 @@ fn decision_on(question: QuestionNumber, votes: [Vote]) -> Decision? {
     roll_call,
     departed,
   }
-}
-
-// Returns the last movement of each member who was in a seat at one of two closes of voting, but
-// not at the other. `from` and `to` are the indexes of those records.
-fn lasting(movements: [Movement], from: Size, to: Size) -> List<Movement> {
-  first = movements.partition_point(movement => movement.at < from)
-  end = movements.partition_point(movement => movement.at < to)
-
-  // A member leaves and joins by turns, so each second movement undoes the one before it.
-  var kept = List<Movement>()
-  for movement in movements[first..end] {
-    if kept.find_where(earlier => earlier.member == movement.member) is some(undone) {
-      _ = kept.remove(undone)
-    } else {
-      kept.push(movement)
-    }
-  }
-
-  kept
 }
 
 fn comings_and_goings(movements: [Movement], council: Rules) -> Text {
@@ -186,8 +171,8 @@ table label_of(position: Position) -> Str {
   :absent         => "Absent"
 }
 
-fn attendance(held: Meeting, council: Rules) -> Text {
-  attended = Set.of(held.movements.map(movement => movement.member))
+fn attendance_block(movements: [Movement], council: Rules) -> Text {
+  attended = Set.of(movements.map(movement => movement.member))
   everyone = List.filled_by(council.members.size, member => MemberIndex(member))
   "\n"
     + group("Attended", everyone.filter(member => attended.has(member)), council)

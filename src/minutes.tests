@@ -1,10 +1,10 @@
-import ./console { Event, Record }
+import ./console { Event }
 import ./fixtures { close, council, leave, motion, open, sit, timed }
 
 fn minutes_of(records: [Record]) -> Text {
   var output = ""
   held = meeting.reconstruct(records, council())
-  write(held, none, none, council(), piece => output.add(piece.utf8_lossy()))
+  write(records, held, none, none, council(), piece => output.add(piece.utf8_lossy()))
   output
 }
 

@@ -38,7 +38,8 @@ fn submit(edit file: List<u8>, correction: Correction, held: Meeting, council: R
 
 fn expect_agreement(take plain: Model, requests: [Request]) {
   council = rules.parse(plain.setup.rules_file())
-  held = meeting.reconstruct(console.decode(console_file(plain.events)).records, council)
+  records = console.decode(console_file(plain.events)).records
+  held = meeting.reconstruct(records, council)
   var file = List<u8>(), output = ""
   for request in requests {
     answer = submit(edit file, correction_for(request), held, council)
@@ -51,13 +52,13 @@ fn expect_agreement(take plain: Model, requests: [Request]) {
   expect comparable(output) == comparable(plain.report())
 
   output.clear()
-  minutes.write(held, none, register, council, piece => output.add(piece.utf8_lossy()))
+  minutes.write(records, held, none, register, council, piece => output.add(piece.utf8_lossy()))
   expect output == plain.minutes()
 
   // Corrections only add their own lines to the minutes. No other line is indented twice.
   var uncorrected = ""
   empty = corrections.load([], "abc", held, council.members)
-  minutes.write(held, none, empty, council, piece => uncorrected.add(piece.utf8_lossy()))
+  minutes.write(records, held, none, empty, council, piece => uncorrected.add(piece.utf8_lossy()))
   added = ["  Correction ", "  As corrected, ", "    "]
   expect output.lines().filter(line => not added.any(start => line.starts_with(start)))
     == uncorrected.lines()
