@@ -59,3 +59,8 @@ report = run("report", *inputs)
 assert report.startswith("Large, meeting of 2106-02-07\n")
 assert report.count("Result: CARRIED") == report.count("Result: LOST") == QUESTIONS // 2
 assert report.endswith("The result would be: LOST\n")
+
+minutes = run("minutes", *inputs)
+assert minutes.startswith(f"Large, meeting of 2106-02-07\n\nAttended ({MEMBERS}): Member 0; ")
+assert minutes.count("Result: CARRIED") == minutes.count("Result: LOST") == QUESTIONS // 2
+assert minutes.count("As corrected, the result would be DIFFERENT: LOST\n") == 1

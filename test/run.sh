@@ -26,6 +26,9 @@ diff "$examples/records.txt" out
 expect_exit 0 "$PROGRAM" report "$examples/meeting.cvf" --rules "$examples/rules.json"
 diff "$examples/report.txt" out
 
+expect_exit 0 "$PROGRAM" minutes "$examples/meeting.cvf" --rules "$examples/rules.json"
+diff "$examples/minutes.txt" out
+
 mkdir minutes
 expect_exit 0 "$PROGRAM" correct "$examples/meeting.cvf" --rules "$examples/rules.json" \
   --corrections minutes/corrections.jsonl --question 1 --member 'Dev Patel' --to no \

@@ -1,0 +1,26 @@
+Eastmere Town Council, meeting of 2027-01-05
+
+Attended (7): Ada Okafor; Ben Hartley; Carmen Ruiz; Dev Patel; Elin Sjöberg; Farid Haddad; Grace Lin
+
+Question 2: Limit the lease to five years
+  Amendment to question 1 (ordinary), needing more than 1/2 of the votes cast
+  Result: CARRIED (vote 1 of 1, closed at 19:03:00)
+  For (3): Ada Okafor; Carmen Ruiz; Elin Sjöberg
+  Against (1): Dev Patel
+  Abstained (1): Farid Haddad
+  Not voting (1): Grace Lin
+  Recused (1): Ben Hartley
+  Quorum: 6 of 7, with 4 needed
+  Majority: 3 of 4, with 3 needed
+
+Question 1: Lease the old depot to Hartley Boats
+  Motion (land), needing at least 2/3 of the members present and not recused
+  Amended by question 2: Limit the lease to five years
+  Result: CARRIED (vote 2 of 2, closed at 19:06:00)
+  For (4): Ada Okafor; Carmen Ruiz; Dev Patel; Elin Sjöberg
+  Against (2): Farid Haddad; Grace Lin
+  Recused (1): Ben Hartley
+  Quorum: 6 of 7, with 4 needed
+  Majority: 4 of 6, with 4 needed
+
+No file of corrections was given.
