@@ -29,6 +29,34 @@ pub fn Chamber.has_pressed(self, member: MemberIndex) -> Bool { @presses.has(mem
 
 // Returns whom an event would leave with no seat, and then whom it would seat when they had none.
 pub fn Chamber.movers(self, event: Event, members: [Member]) -> List<(MemberIndex, Direction)> {
+  claim every records: List<Record> {
+    if records.last() is some(last)
+        and last.event == event
+        and @follows(records[..records.size - 1], members) {
+      every member: MemberIndex {
+        result.has((member, :left))
+            == (history.is_seated(records[..records.size - 1], members, member)
+              and not history.is_seated(records, members, member))
+          and result.has((member, :joined))
+            == (not history.is_seated(records[..records.size - 1], members, member)
+              and history.is_seated(records, members, member))
+      }
+    }
+  } by {
+    prove every member: MemberIndex {
+      if records.size > 0 {
+        history.is_seated(records, members, member) == history.seated_after(
+          records[..records.size - 1],
+          members,
+          member,
+          records[records.size - 1].event,
+        )
+      }
+    } by {
+      history.who_is_seated(records, members, member)
+    }
+  }
+
   (seat, newcomer): (Seat, MemberIndex?) = match event {
     :card_inserted(place, card) => (place, holder(members, card))
     :card_removed(place) => (place, none)

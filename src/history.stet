@@ -41,6 +41,58 @@ pub spec fn is_seated(records: [Record], members: [Member], member: MemberIndex)
   any seat: Seat { occupant(records, members, seat) == member }
 }
 
+proof fn nobody_has_two_seats(records: [Record], members: [Member]) {
+  claim every one: Seat {
+    every other: Seat {
+      if occupant(records, members, one) is some(member)
+          and occupant(records, members, other) == member {
+        one == other
+      }
+    }
+  }
+
+  if records.size > 0 { nobody_has_two_seats(records[..records.size - 1], members) }
+}
+
+// A member is seated by inserting their card, and stays so until their own seat's card changes.
+pub spec fn seated_after(
+  before: [Record],
+  members: [Member],
+  member: MemberIndex,
+  next: Event,
+) -> Bool {
+  was_seated = is_seated(before, members, member)
+  match next {
+    :card_inserted(seat, card) =>
+      holder(members, card) == member or (was_seated and occupant(before, members, seat) != member)
+    :card_removed(seat) => was_seated and occupant(before, members, seat) != member
+    else => was_seated
+  }
+}
+
+pub proof fn who_is_seated(records: [Record], members: [Member], member: MemberIndex) {
+  require records.size > 0
+
+  spec before = records[..records.size - 1]
+  claim is_seated(records, members, member)
+    == seated_after(before, members, member, records[records.size - 1].event)
+
+  nobody_has_two_seats(before, members)
+  prove every seat: Seat {
+    if occupant(before, members, seat) == member and occupant(records, members, seat) != member {
+      match records[records.size - 1].event {
+        :card_inserted(place, card) => place == seat or holder(members, card) == member
+        :card_removed(place) => place == seat
+        else => false
+      }
+    }
+  }
+
+  if records[records.size - 1].event is :card_inserted(seat, card) {
+    prove occupant(records, members, seat) == holder(members, card)
+  }
+}
+
 pub spec fn questions(records: [Record]) -> [Question] {
   last = records.last() else return []
   before = questions(records[..records.size - 1])

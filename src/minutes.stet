@@ -21,6 +21,15 @@ data Decision {
 
 data Item { question: Question, decision: Decision? }
 
+// Says that an item has the roll call of the vote that decides its question, if any does.
+spec fn Item.is_faithful(self, votes: [Vote]) -> Bool {
+  vote = meeting.deciding_vote(votes, @question.number) else return @decision is none
+  @decision is some(decision)
+    and vote.ending == :closed(decision.roll_call, decision.departed)
+    and vote.at == decision.at
+    and vote.time == decision.time
+}
+
 pub fn write<E>(
   records: [Record],
   held: Meeting,
@@ -29,6 +38,22 @@ pub fn write<E>(
   council: Rules,
   add: fn([u8]) fails E,
 ) {
+  // Every question has one block, whose result is the one that the report gives.
+  claim if succeeds { question_block.calls.size == held.agenda.questions.size }
+  claim if succeeds {
+    every question in held.agenda.questions {
+      any emit(block, _) returned _ { gives_result(block, question, held, council) }
+    }
+  }
+
+  // Nothing from a damaged file but its heading is shown until the warning has been.
+  claim before emit(text, _) {
+    damage is none
+      or text == report.heading(held, council)
+      or text.starts_with("\nINCOMPLETE")
+      or any emit(warning, _) returned _ { warning.starts_with("\nINCOMPLETE") }
+  }
+
   emit(report.heading(held, council), add)
   if damage is some(found) { emit(report.damage_warning(found), add) }
 
@@ -64,24 +89,49 @@ pub fn write<E>(
   if register is none { emit(report.no_corrections_file, add) }
 }
 
+// Says that a block is headed by a question's number, and has that question's result.
+spec fn gives_result(block: Str, question: Question, held: Meeting, council: Rules) -> Bool {
+  block.starts_with("\nQuestion {question.number}: ")
+    and block.contains("  Result: " + report.result_of(question, held, council))
+}
+
 // Returns the questions in the order in which their deciding votes closed. The sort is stable, so
 // those with no such vote end the list in the order that they were moved.
 fn items(held: Meeting) -> List<Item> {
+  claim is_permutation(result.map(item => item.question), held.agenda.questions)
+  claim every item in result { item.is_faithful(held.votes) }
+  claim every later, item in result {
+    if item.decision is some(decision) {
+      every earlier in result[..later] {
+        earlier.decision is some(first) and first.at <= decision.at
+      }
+    }
+  }
+
   votes_by_question = held.votes.group_by(vote => vote.question)
-  var found = held.agenda.questions.map(question => Item {
-    question,
-    decision: decision_on(question.number, votes_by_question.get(question.number) else []),
-  })
+  var found = held.agenda.questions.map(
+    question => item_for(question, votes_by_question.get(question.number) else [])
+  )
 
   found.sort_by(item => (item.decision is none, item.decision?.at else 0))
   found
 }
 
 // `votes` are all those on this question.
-fn decision_on(question: QuestionNumber, votes: [Vote]) -> Decision? {
-  deciding = try meeting.deciding_vote(votes, question)
+fn item_for(question: Question, votes: [Vote]) -> Item {
+  claim result.question == question
+  claim every all: List<Vote> {
+    if votes == all.filter(vote => vote.question == question.number) { result.is_faithful(all) }
+  } by {
+    prove if votes == all.filter(vote => vote.question == question.number) {
+      meeting.deciding_vote(votes, question.number) == meeting.deciding_vote(all, question.number)
+    }
+  }
+
+  deciding = meeting.deciding_vote(votes, question.number)
+    else return Item { question, decision: none }
   :closed(roll_call, departed) = deciding.ending else panic("only a closed vote decides")
-  Decision {
+  decision = Decision {
     number: votes.count(vote => vote.at <= deciding.at),
     vote_count: votes.size,
     at: deciding.at,
@@ -89,6 +139,8 @@ fn decision_on(question: QuestionNumber, votes: [Vote]) -> Decision? {
     roll_call,
     departed,
   }
+
+  Item { question, decision }
 }
 
 fn comings_and_goings(movements: [Movement], council: Rules) -> Text {
@@ -104,14 +156,19 @@ fn comings_and_goings(movements: [Movement], council: Rules) -> Text {
 }
 
 fn question_block(item: Item, amendments: Str, held: Meeting, council: Rules) -> Text {
+  proved require item.is_faithful(held.votes)
+  claim gives_result(result, item.question, held, council)
+
   question = item.question
   heading = report.question_heading(question, council) + amendments
   decision = item.decision else return heading + "  Result: {report.no_vote_completed}\n"
 
   counted = report.tally_of(decision.roll_call, question, council)
   recused = held.agenda.recused_from(question.number)
+  result_words = "  Result: " + report.outcome_words(counted.outcome)
+  prove result_words == "  Result: " + report.result_of(question, held, council)
   heading
-    + "  Result: {report.outcome_words(counted.outcome)}"
+    + result_words
     + " (vote {decision.number} of {decision.vote_count}, closed at {clock_time(decision.time)})\n"
     + groups(decision.roll_call, council, "  ")
     + report.quorum_and_majority(counted, "  ")
@@ -153,8 +210,14 @@ fn groups(roll_call: [Position], council: Rules, indent: Str) -> Text {
 }
 
 fn members_at(position: Position, roll_call: [Position]) -> List<MemberIndex> {
+  claim every member, own in roll_call {
+    result.count(listed => listed == member) == if own == position { 1 } else { 0 }
+  }
+
   var members = List<MemberIndex>()
   for member, own in roll_call {
+    invariant every listed in members { listed < member }
+
     if own == position { members.push(member) }
   }
 

@@ -64,7 +64,7 @@ spec fn gives_result(section: Str, question: Question, held: Meeting, council: R
 }
 
 // The result comes from all of the meeting's votes, and the majority for the question's own kind.
-spec fn result_of(question: Question, held: Meeting, council: Rules) -> Str {
+pub spec fn result_of(question: Question, held: Meeting, council: Rules) -> Str {
   some(:closed(roll_call, _)) = meeting.deciding_vote(held.votes, question.number)?.ending
     else return "NOT DECIDED, as no vote was completed"
   majority = council.majorities.get(question.kind) else return ""  // Such a meeting is refused.
