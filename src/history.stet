@@ -78,19 +78,6 @@ pub proof fn who_is_seated(records: [Record], members: [Member], member: MemberI
     == seated_after(before, members, member, records[records.size - 1].event)
 
   nobody_has_two_seats(before, members)
-  prove every seat: Seat {
-    if occupant(before, members, seat) == member and occupant(records, members, seat) != member {
-      match records[records.size - 1].event {
-        :card_inserted(place, card) => place == seat or holder(members, card) == member
-        :card_removed(place) => place == seat
-        else => false
-      }
-    }
-  }
-
-  if records[records.size - 1].event is :card_inserted(seat, card) {
-    prove occupant(records, members, seat) == holder(members, card)
-  }
 }
 
 pub spec fn questions(records: [Record]) -> [Question] {
