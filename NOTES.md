@@ -1,7 +1,9 @@
 # Notes
 
 ## Open questions about the spec
-None.
+- Should `minutes --question` keep the INCOMPLETE warning when a damaged file is salvaged? It's meant to
+  print just the block, but a letter could then give a vote as final that was taken again after the
+  damage. So the warning stays, by rule 7.
 
 ## Rules that must always hold
 1. Each member counts at most once on a question, by the last button that they pressed before voting
@@ -13,7 +15,8 @@ None.
 5. Majorities are exact. Nothing carries by rounding, without a quorum, or with nobody in favor.
 6. A correction is a separate record that says who made it, when and why. It never changes the
    console's file or an earlier correction.
-7. A damaged or unfinished file is never passed off as the whole meeting, in a report or in minutes.
+7. A damaged or unfinished file is never passed off as the whole meeting, in a report, in minutes or
+   in one question's minute.
 8. Two names that differ only in how wide their spaces are never stand for two members.
 9. Blank lines never change what a file of corrections means, and adding a correction keeps every
    byte that was there.
@@ -22,6 +25,8 @@ None.
     the deciding vote.
 11. Corrections only add to the minutes: their own lines, and the roll call as corrected. Every other
     line, "Amended by" included, is the same as with an empty file of corrections.
+12. A question's block is the same, line for line, on its own as in the full minutes from the same
+    files.
 
 ## Other rules
 - The order of the records says what came first. Their times are only printed.
@@ -80,3 +85,11 @@ None.
   and if one record gives two, the leaving comes first.
 - The minutes print a correction under its question, with the number that it has in the report. The
   corrected result is DIFFERENT whenever its words are, so LOST differs from having no quorum.
+- `minutes --question` prints one question's block, with its "Amended by" lines and its corrections, and
+  no blank line in front. The heading, the attendance, the comings and goings and all other blocks are
+  left out. Without `--corrections`, a blank line and the line that says so still follow.
+- `--question` takes any motion or amendment that was moved, by a number that's written as for `correct`.
+  If there's no such question, nothing is printed, and the exit code is 1.
+- A question's minute from a salvaged file begins with the INCOMPLETE warning and a blank line, and the
+  exit code is 4. If the question isn't in the records before the damage, it's refused with 1, and
+  standard error also says where the damage is.
