@@ -21,6 +21,8 @@ data Decision {
 
 data Item { question: Question, decision: Decision? }
 
+type LinesByQuestion = Map<QuestionNumber, Text>
+
 // Says that an item has the roll call of the vote that decides its question, if any does.
 spec fn Item.is_faithful(self, votes: [Vote]) -> Bool {
   vote = meeting.deciding_vote(votes, @question.number) else return @decision is none
@@ -60,30 +62,17 @@ pub fn write<E>(
   movements = attendance.movements(records, council.members)
   emit(attendance_block(movements, council), add)
 
+  ordered = items(held)
+  amendments = amendments_by_question(ordered, council)
   corrections = corrections_by_question(register, council)
-  var amendments = Map<QuestionNumber, Text>()  // each question's "Amended by" lines so far
   var previous_close: Size? = none
-  for item in items(held) {
+  for item in ordered {
     if replace(edit previous_close, item.decision?.at) is some(from)
         and item.decision is some(next) {
       emit(comings_and_goings(attendance.lasting(movements, from, next.at), council), add)
     }
 
-    question = item.question
-    emit(question_block(item, amendments.get(question.number) else "", held, council), add)
-
-    decision = item.decision else continue
-    outcome = report.tally_of(decision.roll_call, question, council).outcome
-    if corrections.get(question.number) is some(lines) { emit(lines, add) }
-    if register is some(kept) and kept.corrected.get(question.number) is some(roll_call) {
-      emit(as_corrected(roll_call, outcome, question, council), add)
-    }
-
-    if question.amends is some(amended) and outcome is :carried {
-      title = printf.replace_control_chars(question.title)
-      amendments.get_or_insert(amended, "")
-        .add("  Amended by question {question.number}: {title}\n")
-    }
+    emit(question_block(item, amendments, corrections, held, register, council), add)
   }
 
   if register is none { emit(report.no_corrections_file, add) }
@@ -155,7 +144,32 @@ fn comings_and_goings(movements: [Movement], council: Rules) -> Text {
   text
 }
 
-fn question_block(item: Item, amendments: Str, held: Meeting, council: Rules) -> Text {
+// Returns all that the minutes say of one question, after a blank line.
+fn question_block(
+  item: Item,
+  amendments: LinesByQuestion,
+  corrections: LinesByQuestion,
+  held: Meeting,
+  register: Register?,
+  council: Rules,
+) -> Text {
+  proved require item.is_faithful(held.votes)
+  claim gives_result(result, item.question, held, council)
+
+  question = item.question
+  var text = as_recorded(item, amendments.get(question.number) else "", held, council)
+  decision = item.decision else return text
+
+  if corrections.get(question.number) is some(lines) { text.add(lines) }
+  if register is some(kept) and kept.corrected.get(question.number) is some(roll_call) {
+    recorded = report.tally_of(decision.roll_call, question, council).outcome
+    text.add(as_corrected(roll_call, recorded, question, council))
+  }
+
+  text
+}
+
+fn as_recorded(item: Item, amendments: Str, held: Meeting, council: Rules) -> Text {
   proved require item.is_faithful(held.votes)
   claim gives_result(result, item.question, held, council)
 
@@ -176,8 +190,26 @@ fn question_block(item: Item, amendments: Str, held: Meeting, council: Rules) ->
     + report.departures(decision.departed, council, "  ")
 }
 
-fn corrections_by_question(register: Register?, council: Rules) -> Map<QuestionNumber, Text> {
-  var lines = Map<QuestionNumber, Text>()
+// A question is only "Amended by" those that carried, and come before it in the minutes.
+fn amendments_by_question(ordered: [Item], council: Rules) -> LinesByQuestion {
+  var lines = LinesByQuestion(), passed = Set<QuestionNumber>()
+  for item in ordered {
+    question = item.question
+    passed.add(question.number)
+    if question.amends is some(amended)
+        and not passed.has(amended)
+        and item.decision is some(decision)
+        and report.tally_of(decision.roll_call, question, council).outcome is :carried {
+      title = printf.replace_control_chars(question.title)
+      lines.get_or_insert(amended, "").add("  Amended by question {question.number}: {title}\n")
+    }
+  }
+
+  lines
+}
+
+fn corrections_by_question(register: Register?, council: Rules) -> LinesByQuestion {
+  var lines = LinesByQuestion()
   kept = register else return lines
   for at, entry in kept.entries {
     edit own = lines.get_or_insert(entry.correction.question, "")
