@@ -4,7 +4,7 @@ import codec
 import io
 import sha256
 import system
-import ./console
+import ./console { QuestionNumber }
 import ./corrections { Correction, Register }
 import ./listing
 import ./meeting { Meeting }
@@ -36,13 +36,20 @@ claim never uses files except [files.read, add_correction]
 // Turns a council chamber's button records into named roll calls.
 type Command =
   | report(meeting: cli.File, ReportOptions)    // print the roll calls
-  | minutes(meeting: cli.File, ReportOptions)   // print the votes as they go into the minutes
+  | minutes(meeting: cli.File, MinutesOptions)  // print the votes as they go into the minutes
   | correct(meeting: cli.File, CorrectOptions)  // add a clerk's correction
   | records(meeting: cli.File)                  // list the console's records, just as they are
 
 data ReportOptions {
   rules: cli.File,         // the council's members, quorum and majorities
   corrections: cli.File?,  // the corrections to print after the roll calls
+  salvage: Bool,           // read a damaged file as far as the damage
+}
+
+data MinutesOptions {
+  rules: cli.File,         // the council's members, quorum and majorities
+  corrections: cli.File?,  // the corrections to print after the roll calls
+  question: u16?,          // print only the question with this number
   salvage: Bool,           // read a damaged file as far as the damage
 }
 
@@ -139,7 +146,7 @@ fn list_records(file: cli.File) {
   if recording.damage is some(damage) { fail refusal(file, "{damage}") }
 }
 
-type Form = report | minutes
+type Form = report | minutes | excerpt(QuestionNumber)
 
 fn print_report(file: cli.File, options: ReportOptions, form: Form) {
   claim before report.write(_, damage, _, _, _) { options.salvage or damage is none }
@@ -153,14 +160,31 @@ fn print_report(file: cli.File, options: ReportOptions, form: Form) {
     none
   }
 
-  print(add => match form {
-    :report => report.write(source.held, source.damage, register, council, add)
-    :minutes => minutes.write(source.records, source.held, source.damage, register, council, add)
-  })
+  match form {
+    :report => print(add => report.write(source.held, source.damage, register, council, add))
+    :minutes => print(
+      add => minutes.write(source.records, source.held, source.damage, register, council, add)
+    )
+    :excerpt(number) => {
+      text = minutes.excerpt(number, source.held, source.damage, register, council) else {
+        // The question may have been moved after the damage.
+        if source.damage is some(damage) { warn_of_damage(file, damage) }
+        fail refusal(file, "the records have no question {number}")
+      }
+
+      print(add => add(text))
+    }
+  }
 
   if source.damage is some(found) {
     fail Failure { exit: :incomplete, message: "{file}: the report stops at {found}" }
   }
+}
+
+fn print_minutes(file: cli.File, options: MinutesOptions) {
+  MinutesOptions { rules, corrections, question, salvage } = options
+  form: Form = if question is some(number) { :excerpt(QuestionNumber(number)) } else { :minutes }
+  print_report(file, ReportOptions { rules, corrections, salvage }, form)
 }
 
 fn warn_of_damage(file: cli.File, damage: console.Damage) {
@@ -182,7 +206,7 @@ fn add_correction(file: cli.File, options: CorrectOptions) {
     recorded_at: Clock.now(),
     clerk: options.clerk,
     reason: options.reason,
-    question: console.QuestionNumber(options.question),
+    question: QuestionNumber(options.question),
     member: options.member,
     position: options.position,
   }
@@ -222,7 +246,7 @@ fn run(command: Command) {
 
   match command {
     :report(file, options) => print_report(file, options, :report)
-    :minutes(file, options) => print_report(file, options, :minutes)
+    :minutes(file, options) => print_minutes(file, options)
     :correct(file, options) => add_correction(file, options)
     :records(file) => list_records(file)
   }

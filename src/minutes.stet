@@ -78,6 +78,26 @@ pub fn write<E>(
   if register is none { emit(report.no_corrections_file, add) }
 }
 
+// Returns one question's minute on its own, or none if the meeting has no such question.
+pub fn excerpt(
+  number: QuestionNumber,
+  held: Meeting,
+  damage: Damage?,
+  register: Register?,
+  council: Rules,
+) -> Text? {
+  ordered = items(held)
+  item = try ordered.first_where(each => each.question.number == number)
+  amendments = amendments_by_question(ordered, council)
+  corrections = corrections_by_question(register, council)
+
+  // The warning stays, or a letter could give as final a vote that was taken again.
+  var text = if damage is some(found) { report.damage_warning(found) } else { "" }
+  text.add(question_block(item, amendments, corrections, held, register, council))
+  if register is none { text.add(report.no_corrections_file) }
+  text.trim_prefix("\n")
+}
+
 // Says that a block is headed by a question's number, and has that question's result.
 spec fn gives_result(block: Str, question: Question, held: Meeting, council: Rules) -> Bool {
   block.starts_with("\nQuestion {question.number}: ")

@@ -503,6 +503,15 @@ pub fn Model.minutes(self) -> Text {
   text
 }
 
+// Cuts one question's block out of the minutes, as the clerk would by hand.
+pub fn Model.minute(self, question: Index) -> Text {
+  minutes = @minutes()
+  block = minutes.split_text("\n\n")
+      .first_where(paragraph => paragraph.starts_with("Question {numbers[question]}: "))
+    else panic("every question has a block")
+  "{block.trim_end()}\n"
+}
+
 fn Poll.changes_since(self, previous: Poll) -> Text {
   var lines = List<(Int, Bool, Text)>()
   for member, person in @people {

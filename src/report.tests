@@ -1,5 +1,5 @@
 // Takes generated meetings, rules and corrections from their files to the printed report and
-// minutes, and compares all of both with a plain model's.
+// minutes, whole and a question at a time, and compares all of them with a plain model's.
 import ./corrections { Correction }
 import ./fixtures { console_file }
 import ./minutes
@@ -54,6 +54,10 @@ fn expect_agreement(take plain: Model, requests: [Request]) {
   output.clear()
   minutes.write(records, held, none, register, council, piece => output.add(piece.utf8_lossy()))
   expect output == plain.minutes()
+  for at, number in model.numbers {
+    excerpt = minutes.excerpt(console.QuestionNumber(number), held, none, register, council)
+    expect excerpt == plain.minute(Index(at))
+  }
 
   // Corrections only add their own lines to the minutes. No other line is indented twice.
   var uncorrected = ""
