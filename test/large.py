@@ -64,3 +64,7 @@ minutes = run("minutes", *inputs)
 assert minutes.startswith(f"Large, meeting of 2106-02-07\n\nAttended ({MEMBERS}): Member 0; ")
 assert minutes.count("Result: CARRIED") == minutes.count("Result: LOST") == QUESTIONS // 2
 assert minutes.count("As corrected, the result would be DIFFERENT: LOST\n") == 1
+
+blocks = minutes.removesuffix("\n").split("\n\n")[2:]
+for question in [0, QUESTIONS - 1]:
+    assert run("minutes", *inputs, "--question", str(question)) == blocks[question] + "\n"

@@ -29,6 +29,9 @@ diff "$examples/report.txt" out
 expect_exit 0 "$PROGRAM" minutes "$examples/meeting.cvf" --rules "$examples/rules.json"
 diff "$examples/minutes.txt" out
 
+expect_exit 0 "$PROGRAM" minutes "$examples/meeting.cvf" --rules "$examples/rules.json" --question 1
+diff "$examples/question-1.txt" out
+
 mkdir minutes
 expect_exit 0 "$PROGRAM" correct "$examples/meeting.cvf" --rules "$examples/rules.json" \
   --corrections minutes/corrections.jsonl --question 1 --member 'Dev Patel' --to no \
