@@ -30,6 +30,14 @@ claim before minutes.write(records, held, damage, _, council, _) {
     and identical(used, council)
 }
 
+// And so is one question's minute.
+claim before minutes.excerpt(_, held, damage, _, council) {
+  last read_meeting(_, used, _) returned source
+    and identical(source.held, held)
+    and source.damage == damage
+    and identical(used, council)
+}
+
 // No file is changed, except to add a correction.
 claim never uses files except [files.read, add_correction]
 
@@ -151,6 +159,7 @@ type Form = report | minutes | excerpt(QuestionNumber)
 fn print_report(file: cli.File, options: ReportOptions, form: Form) {
   claim before report.write(_, damage, _, _, _) { options.salvage or damage is none }
   claim before minutes.write(_, _, damage, _, _, _) { options.salvage or damage is none }
+  claim before minutes.excerpt(_, _, damage, _, _) { options.salvage or damage is none }
 
   council = read_rules(options.rules)
   source = read_meeting(file, council, options.salvage)

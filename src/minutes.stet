@@ -48,6 +48,13 @@ pub fn write<E>(
     }
   }
 
+  // Those blocks are the ones that `excerpt` gives.
+  claim if succeeds {
+    every item in items(held) {
+      any emit(block, _) returned _ { block == block_for(item, held, register, council) }
+    }
+  }
+
   // Nothing from a damaged file but its heading is shown until the warning has been.
   claim before emit(text, _) {
     damage is none
@@ -86,6 +93,24 @@ pub fn excerpt(
   register: Register?,
   council: Rules,
 ) -> Text? {
+  claim (result is not none) == held.agenda.has(number)
+
+  // It's the block that the full minutes have, with only the warning before it and one line after.
+  claim if result is some(text) {
+    any item in items(held) {
+      item.question.number == number
+        and "\n" + text
+          == (if damage is some(found) { report.damage_warning(found) } else { "" })
+            + block_for(item, held, register, council)
+            + (if register is none { report.no_corrections_file } else { "" })
+    }
+  }
+
+  // A damaged file is never passed off as whole. A whole one's minute begins with the question.
+  claim if result is some(text) {
+    text.starts_with(if damage is none { "Question {number}: " } else { "INCOMPLETE" })
+  }
+
   ordered = items(held)
   item = try ordered.first_where(each => each.question.number == number)
   amendments = amendments_by_question(ordered, council)
@@ -96,6 +121,14 @@ pub fn excerpt(
   text.add(question_block(item, amendments, corrections, held, register, council))
   if register is none { text.add(report.no_corrections_file) }
   text.trim_prefix("\n")
+}
+
+spec fn block_for(item: Item, held: Meeting, register: Register?, council: Rules) -> Text {
+  require item.is_faithful(held.votes)
+
+  amendments = amendments_by_question(items(held), council)
+  corrections = corrections_by_question(register, council)
+  question_block(item, amendments, corrections, held, register, council)
 }
 
 // Says that a block is headed by a question's number, and has that question's result.
