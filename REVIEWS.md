@@ -47,3 +47,49 @@ Each of these was seen. None breaks a written rule, but each could mislead a rea
    minutes, and a reason that has U+200F is refused as not "one line of text".
 10. **Should the meeting's date come from its first record?** If the clock still said 1970 for that one
     record, the heading says "meeting of 1970-01-01".
+
+## 2027-01-08, at b81b84f
+**No bug was found.** This review looked where the one above didn't.
+
+### What was tried, on the built program
+- 1,500 random meetings of up to 20 members, with 10,404 runs of `correct`, against a new model. Every
+  line of `report` and `records` matched, and so did each correction's number, repeat or refusal. The
+  corrections' times weren't compared, nor the order of several notes on one record.
+- Every Unicode character in a title, and all but NUL in a name, a clerk and a reason. Each name or reason
+  that was accepted read back and printed unchanged. 507 dates from 1970 to 2106, and other time zones.
+- Shares and cards that are oddly written or too large, repeated keys, UTF-16 rules, odd times in saved
+  corrections, and files of corrections that were joined or reformatted.
+- Options with a missing value, odd paths, input from pipes, closed output, and a write that's cut short.
+  A file of corrections keeps its owner and permissions.
+- 900 corrections by six clerks at once, through two names for one file, while the minutes were read
+  1,353 times. None was lost or misnumbered. A console file that was being rewritten during 1,000 reads
+  was never passed off as whole.
+- Size, with Greek names and everyone changing seats for each question: 300 members with 2,000 corrections
+  take 0.4 s, and 3,000 members with 5,000 corrections take 10 s.
+
+Not tried: `correct` as an ordinary user. As root, it adds to a read-only file of corrections.
+
+### For the owner to decide
+Each of these was seen, and none breaks a written rule. The ten above are still open. Worst first:
+
+11. **Should "Amended by" say that the amendment was itself amended?** Amendment 2 is "Limit the lease
+    to five years", and amendment 3 to it is "Replace five with fifty". Both carry, and then the motion.
+    `--question 1` says "Amended by question 2: Limit the lease to five years", and nothing of question 3.
+    So a letter gives wording that the council didn't adopt.
+12. **Should a conflict on an amendment that carries reach the motion?** Ben Hartley declares a conflict
+    on the amendment "Lease it to Hartley Boats", which carries. The amended motion then carries 4 to 3
+    with him For, and its minute has no remark.
+13. **Should a conflict on a question that's never moved be flagged?** Enter Ben Hartley's conflict for
+    question 11 in place of 1. His yes carries question 1 by 4 to 3. The report notes the conflict like any
+    other, without the "Not applied" that an unknown card gets. The minutes leave notes out.
+14. **Should trying a spare card unseat a member?** Ada Okafor's card 101 stays in seat 1, while her spare,
+    201, is put in seat 9 and taken out. Her yes from seat 1 isn't counted, so 4 to 3 becomes LOST. The
+    minutes list her as Absent, and don't say why.
+15. **Should `correct` say when it starts a new file?** Mistype the name after `--corrections`, and it
+    says "Correction 1 is recorded" and exits with 0. The meeting's real file lacks that correction, and
+    the number is the only hint.
+16. **Should a correction that's sent again undo a later one?** Jo corrects Dev Patel to no, and Sam
+    corrects him back to yes. If Jo runs the same command again, as after a crash, it's saved as
+    correction 3, and the corrected result is LOST. All three are printed.
+17. **Should a vote on a later day show its date?** In a meeting that began on 2027-01-05, a vote closes
+    the next evening. The minutes say only "meeting of 2027-01-05" and "closed at 19:11:20".
