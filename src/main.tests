@@ -1235,3 +1235,38 @@ test "from any damaged file, a minute is the salvaged minutes' warning and block
     expect run_command("{plain_minutes} --salvage --question {number}") == expected
   })
 }
+
+// ## What a minute has to say, since it's read without the report
+
+test "a minute shows each seat whose press was lost in the deciding vote" with scenarios {
+  events = three_seated
+    + [sit(5, 5), sit(4, 44), depot]
+    + [open(1), press(1, :yes), press(8, :no), close(1), press(7, :yes)]
+    + [open(1), press(1, :yes), press(2, :no), press(3, :no), press(5, :yes)]
+    + [press(10, :no), press(4, :no), press(4, :yes), leave(5), close(1)]
+  with_five(events, () => {
+    write_file("log", saved_line("Dev Patel", "yes", "He had a new card"))
+    expect run_command("{corrected_minutes} --question 1") == printed("""
+      Question 1: Lease the depot
+        Motion (ordinary), needing more than 1/2 of the votes cast
+        Result: LOST (vote 2 of 2, closed at 19:03:20)
+        For (2): Ada Okafor; Lin, Grace
+        Against (2): Ben Hartley; Carmen Ruiz
+        Absent (1): Dev Patel
+        Quorum: 4 of 5, with 3 needed
+        Majority: 2 of 4, with 3 needed
+        Lin, Grace is counted, but was in no seat when this vote closed
+        Not counted: a press from seat 4, with no identified member
+        Not counted: a press from seat 10, with no identified member
+        Correction 1, by Jo Marsh on 2027-01-06 at 09:00:00 UTC
+          Question 1: Dev Patel, from "absent" to "yes"
+          Reason: He had a new card
+        As corrected, the result would be DIFFERENT: CARRIED
+          For (3): Ada Okafor; Dev Patel; Lin, Grace
+          Against (2): Ben Hartley; Carmen Ruiz
+          Quorum: 5 of 5, with 3 needed
+          Majority: 3 of 5, with 3 needed
+
+      """)
+  })
+}
