@@ -80,6 +80,7 @@ data Poll {
   stances: List<Text> = [],
   people: List<Person> = [],  // as they were at the close
   press_count: Int = 0,
+  lost_presses: List<Slot> = [],
 }
 
 pub type Model {
@@ -88,7 +89,8 @@ pub type Model {
   people: List<Person>,
   moved_count: Size = 0,
   voting_on: Index? = none,
-  press_count: Int = 0,  // since voting opened
+  press_count: Int = 0,           // since voting opened
+  lost_presses: List<Slot> = [],  // the seat of each of those that was nobody's
   polls: List<Poll> = [],
   notes: Text = "",
   granted: List<Request> = [],
@@ -178,6 +180,7 @@ fn Model.hold(edit self, round: Round, is_cut_off: Bool) {
   @voting_on = question
   for edit person in @people { person.press = none }
   @press_count = 0
+  @lost_presses = []
   match round.opening {
     :four_seats(buttons) => for seat, button in buttons { @act(:presses(u16(seat), button)) }
     :one_seat(seat, button) => @act(:presses(seat, button))
@@ -207,6 +210,7 @@ fn Model.close_vote(edit self, question: Index) {
     stances,
     people: @people,
     press_count: @press_count,
+    lost_presses: @lost_presses,
   })
 
   for at, name in initials {
@@ -247,10 +251,14 @@ fn Model.carry_out(edit self, act: Act) {
       @press_count += 1
       question = @voting_on
         else return @note("Not counted: {button.name} from seat {seat}, with no vote open")
-      member = @people.find_where(person => person.seat == seat) else return @note(
-        "Not counted: {button.name} on question {numbers[question]} from seat {seat}, with no identified member"
-      )
-      @people[member].press = button
+      if @people.find_where(person => person.seat == seat) is some(member) {
+        @people[member].press = button
+      } else {
+        @lost_presses.push(seat)
+        @note(
+          "Not counted: {button.name} on question {numbers[question]} from seat {seat}, with no identified member"
+        )
+      }
     }
     :declares(card, question) => {
       @events.push(declare(card, numbers[question]))
@@ -490,7 +498,7 @@ pub fn Model.minutes(self) -> Text {
     text.add("  Result: {@outcome(poll.question, poll.stances)} ")
     text.add("(vote {place + 1} of {own.size}, {poll.ending})\n")
     lines = @grouped(poll.question, poll.stances) + @late_conflicts(poll) + poll.leavers()
-    text.add(lines.replace("    ", "  ") + @corrections_to(poll))
+    text.add(lines.replace("    ", "  ") + poll.not_counted() + @corrections_to(poll))
     decided.push(poll)
   }
 
@@ -510,6 +518,17 @@ pub fn Model.minute(self, question: Index) -> Text {
       .first_where(paragraph => paragraph.starts_with("Question {numbers[question]}: "))
     else panic("every question has a block")
   "{block.trim_end()}\n"
+}
+
+fn Poll.not_counted(self) -> Text {
+  var text = ""
+  for seat in 0..=5 {
+    if @lost_presses.has(Slot(seat)) {
+      text.add("  Not counted: a press from seat {seat}, with no identified member\n")
+    }
+  }
+
+  text
 }
 
 fn Poll.changes_since(self, previous: Poll) -> Text {
