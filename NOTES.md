@@ -27,6 +27,8 @@
     line, "Amended by" included, is the same as with an empty file of corrections.
 12. A question's block is the same, line for line, on its own as in the full minutes from the same
     files.
+13. A question's minute never passes over a press in its deciding vote that came from a seat with no
+    identified member, and never credits it to anyone.
 
 ## Other rules
 - The order of the records says what came first. Their times are only printed.
@@ -76,6 +78,9 @@
 - The minutes put questions in the order in which their deciding votes closed, and then those with no
   completed vote, in the order moved. Votes are numbered and counted as in the report, with the
   abandoned and unclosed ones.
+- A question's block has one "Not counted" line for each seat that pressed during the deciding vote while
+  it had no identified member, even if a member pressed there too. They go by rising seat number, just
+  before the question's corrections, which don't remove them.
 - "Amended by" lists a question's direct amendments that carried and are printed before it, in that
   order. An amendment that carries after its question was decided isn't listed.
 - Between two decided questions, the minutes name each member who was in a seat when one deciding vote

@@ -40,7 +40,7 @@ pub spec fn standing(
   member: MemberIndex,
 ) -> Position? {
   last = entries.last() else {
-    some(:closed(recorded, _)) =
+    some(:closed(recorded, _, _)) =
       meeting.deciding_vote(held.votes, question)?.ending else return none
     return recorded.get(member)
   }
@@ -165,7 +165,7 @@ fn Register.enter(edit self, correction: Correction, held: Meeting, members: [Me
 
   member = member_named(members, correction.member)
     else fail Rejected { reason: "no member is named {correction.member}" }
-  some(:closed(recorded, _)) = meeting.deciding_vote(held.votes, correction.question)?.ending
+  some(:closed(recorded, _, _)) = meeting.deciding_vote(held.votes, correction.question)?.ending
     else fail Rejected { reason: "no vote on question {correction.question} was completed" }
 
   edit roll_call = @corrected.get_or_insert(correction.question, recorded)

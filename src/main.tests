@@ -971,6 +971,7 @@ test "minutes say who came or went between decisions, but not who only moved or 
         Absent (2): Dev Patel; Lin, Grace
         Quorum: 2 of 5, with 3 needed
         Majority: 1 of 1, with 1 needed
+        Not counted: a press from seat 2, with no identified member
 
       No file of corrections was given.
 

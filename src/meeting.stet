@@ -1,14 +1,18 @@
 // Replays the console's records, to find each vote and its roll call.
 import ./agenda { Agenda }
 import ./chamber { Chamber }
-import ./console { Event, QuestionNumber, Record }
+import ./console { Event, QuestionNumber, Record, Seat }
 import ./history
 import ./remarks { Remark }
 import ./rules { Member, MemberIndex, Rules }
 import ./tally { Position, RollCall }
 
 // `departed` lists those who are counted, but were in no seat at the close, in the rules' order.
-pub type Ending = closed(RollCall, departed: List<MemberIndex>) | abandoned | left_open
+// `unidentified` lists the seats that pressed while they had no identified member, in rising order.
+pub type Ending =
+  | closed(RollCall, departed: List<MemberIndex>, unidentified: List<Seat>)
+  | abandoned
+  | left_open
 
 pub data Vote {
   question: QuestionNumber,
@@ -46,7 +50,7 @@ pub BadRecord is Shown {
 
 // Says that a vote's roll call, if it has one, is what the records show when voting closed.
 spec fn Vote.is_faithful(self, records: [Record], members: [Member]) -> Bool {
-  :closed(roll_call, departed) = @ending else return true
+  :closed(roll_call, departed, _) = @ending else return true
   @at < records.size
     and records[@at].event == :closed(@question)
     and is_roll_call(roll_call, @question, records[..@at], members)
@@ -85,7 +89,7 @@ spec fn are_departed(
 spec fn are_complete(votes: [Vote], records: [Record]) -> Bool {
   (every at, record in records {
     if record.event is :closed(_) {
-      any vote in votes { vote.at == at and vote.ending is :closed(_, _) }
+      any vote in votes { vote.at == at and vote.ending is :closed(_, _, _) }
     }
   })
     and every later in 0..votes.size {
@@ -111,7 +115,7 @@ pub fn reconstruct(records: [Record], council: Rules) -> Meeting {
   claim if succeeds { are_complete(result.votes, records) }
 
   var room = Chamber(), business = Agenda(), votes = List<Vote>(), notes = List<Note>()
-  var open: QuestionNumber? = none, is_empty = true
+  var open: QuestionNumber? = none, is_empty = true, unidentified = Set<Seat>()
   for at, record in records {
     invariant history.is_valid(records[..at], council)
     invariant open == history.open_question(records[..at])
@@ -134,8 +138,12 @@ pub fn reconstruct(records: [Record], council: Rules) -> Meeting {
       :opened(question) => {
         open = question
         is_empty = true
+        unidentified = Set()
       }
-      :pressed(_, _) => is_empty = false
+      :pressed(seat, _) => {
+        is_empty = false
+        if room.occupant(seat) is none { unidentified.add(seat) }
+      }
       :closed(question) => {
         roll_call = room.roll_call(council.members.size, business.recused_from(question))
 
@@ -143,7 +151,7 @@ pub fn reconstruct(records: [Record], council: Rules) -> Meeting {
         prove is_roll_call(roll_call, question, records[..at], council.members)
         departed = room.departed(roll_call)
         prove are_departed(departed, roll_call, records[..at], council.members)
-        ending = Ending.closed(roll_call, departed)
+        ending = Ending.closed(roll_call, departed, unidentified.keys().sorted())
         votes.push(Vote { question, at, time: record.time, ending, is_empty })
         open = none
       }
@@ -194,7 +202,7 @@ fn problem_with(event: Event, business: Agenda, open: QuestionNumber?, council: 
 }
 
 fn Vote.is_closed_on(self, question: QuestionNumber) -> Bool {
-  @question == question and @ending is :closed(_, _)
+  @question == question and @ending is :closed(_, _, _)
 }
 
 // Returns the vote that decides a question. Of those on it that closed, that's the last one that

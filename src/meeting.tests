@@ -7,7 +7,8 @@ fn meeting_of(events: [Event]) -> Meeting {
 // Returns where the first two members stood in the vote that decides question 1.
 fn decided(events: [Event]) -> RollCall? {
   held = meeting_of(events)
-  :closed(roll_call, _) = (try deciding_vote(held.votes, QuestionNumber(1))).ending else return none
+  :closed(roll_call, _, _) =
+    (try deciding_vote(held.votes, QuestionNumber(1))).ending else return none
   copy roll_call[..2]
 }
 

@@ -1,7 +1,7 @@
 // Writes out a meeting's votes as they go into the minutes.
 import printf
 import ./attendance { Movement }
-import ./console { Damage, Question, QuestionNumber, Record }
+import ./console { Damage, Question, QuestionNumber, Record, Seat }
 import ./corrections { Register }
 import ./listing { clock_time }
 import ./meeting { Meeting, Vote }
@@ -17,6 +17,7 @@ data Decision {
   time: Moment,
   roll_call: RollCall,
   departed: List<MemberIndex>,
+  unidentified: List<Seat>,
 }
 
 data Item { question: Question, decision: Decision? }
@@ -27,7 +28,7 @@ type LinesByQuestion = Map<QuestionNumber, Text>
 spec fn Item.is_faithful(self, votes: [Vote]) -> Bool {
   vote = meeting.deciding_vote(votes, @question.number) else return @decision is none
   @decision is some(decision)
-    and vote.ending == :closed(decision.roll_call, decision.departed)
+    and vote.ending == :closed(decision.roll_call, decision.departed, decision.unidentified)
     and vote.at == decision.at
     and vote.time == decision.time
 }
@@ -172,7 +173,8 @@ fn item_for(question: Question, votes: [Vote]) -> Item {
 
   deciding = meeting.deciding_vote(votes, question.number)
     else return Item { question, decision: none }
-  :closed(roll_call, departed) = deciding.ending else panic("only a closed vote decides")
+  :closed(roll_call, departed, unidentified) =
+    deciding.ending else panic("only a closed vote decides")
   decision = Decision {
     number: votes.count(vote => vote.at <= deciding.at),
     vote_count: votes.size,
@@ -180,6 +182,7 @@ fn item_for(question: Question, votes: [Vote]) -> Item {
     time: deciding.time,
     roll_call,
     departed,
+    unidentified,
   }
 
   Item { question, decision }
@@ -241,6 +244,16 @@ fn as_recorded(item: Item, amendments: Str, held: Meeting, council: Rules) -> Te
     + report.quorum_and_majority(counted, "  ")
     + report.late_conflicts(decision.roll_call, recused, council, "  ")
     + report.departures(decision.departed, council, "  ")
+    + lost_presses(decision.unidentified)
+}
+
+fn lost_presses(seats: [Seat]) -> Text {
+  var text = ""
+  for seat in seats {
+    text.add("  Not counted: a press from seat {seat}, with no identified member\n")
+  }
+
+  text
 }
 
 // A question is only "Amended by" those that carried, and come before it in the minutes.

@@ -65,7 +65,7 @@ spec fn gives_result(section: Str, question: Question, held: Meeting, council: R
 
 // The result comes from all of the meeting's votes, and the majority for the question's own kind.
 pub spec fn result_of(question: Question, held: Meeting, council: Rules) -> Str {
-  some(:closed(roll_call, _)) = meeting.deciding_vote(held.votes, question.number)?.ending
+  some(:closed(roll_call, _, _)) = meeting.deciding_vote(held.votes, question.number)?.ending
     else return "NOT DECIDED, as no vote was completed"
   majority = council.majorities.get(question.kind) else return ""  // Such a meeting is refused.
   match tally.decide(roll_call, council.quorum, majority).outcome {
@@ -90,7 +90,7 @@ fn question_section(question: Question, votes: [Vote], held: Meeting, council: R
     match vote.ending {
       :abandoned => text.add("abandoned at {clock_time(vote.time)}\n")
       :left_open => text.add("still open when the records end at {clock_time(vote.time)}\n")
-      :closed(roll_call, departed) => {
+      :closed(roll_call, departed, _) => {
         deciding_at = deciding?.at else panic("a question with a closed vote is decided by one")
         text.add("closed at {clock_time(vote.time)}")
         if vote.at < deciding_at { text.add(", REPLACED by a later vote") }
@@ -107,7 +107,7 @@ fn question_section(question: Question, votes: [Vote], held: Meeting, council: R
   }
 
   verdict: Str = match deciding?.ending {
-    some(:closed(roll_call, _)) => verdict_of(roll_call, question, council)
+    some(:closed(roll_call, _, _)) => verdict_of(roll_call, question, council)
     else => no_vote_completed
   }
 
