@@ -1271,3 +1271,65 @@ test "a minute shows each seat whose press was lost in the deciding vote" with s
       """)
   })
 }
+
+// Ben Hartley's conflict was meant for question 1. Carmen Ruiz's comes before its question.
+const mistaken_conflicts: List<Event> = three_seated
+  + [sit(4, 4), sit(5, 5), depot, declare(2, 11), declare(22, 1), declare(3, 5)]
+  + vote(1, [:yes, :yes, :yes, :no, :no])
+  + [motion(5, "Plant oaks"), open(5)]
+  + [press(1, :yes), press(2, :yes), press(4, :yes), press(5, :no), close(5)]
+
+test "the report and the full minutes show each conflict that had no effect" with scenarios {
+  with_five(mistaken_conflicts, () => {
+    expect run_command("report meeting --rules rules").stdout.ends_with("""
+      Notes
+        19:01:00  Not applied: a conflict on question 11 for Ben Hartley, as these records have no such question (record 7)
+        19:01:10  Not applied: a conflict on question 1 for card 22, which belongs to no member (record 8)
+        19:01:20  Carmen Ruiz declared a conflict on question 5 (record 9)
+
+      No file of corrections was given.
+
+      """)
+
+    expect run_command(plain_minutes) == printed("""
+      Eastmere, meeting of 2027-01-05
+
+      Attended (5): Ada Okafor; Ben Hartley; Carmen Ruiz; Dev Patel; Lin, Grace
+
+      19:01:00  Not applied: a conflict on question 11 for Ben Hartley, as these records have no such question (record 7)
+      19:01:10  Not applied: a conflict on question 1 for card 22, which belongs to no member (record 8)
+
+      Question 1: Lease the depot
+        Motion (ordinary), needing more than 1/2 of the votes cast
+        Result: CARRIED (vote 1 of 1, closed at 19:02:30)
+        For (3): Ada Okafor; Ben Hartley; Carmen Ruiz
+        Against (2): Dev Patel; Lin, Grace
+        Quorum: 5 of 5, with 3 needed
+        Majority: 3 of 5, with 3 needed
+
+      Question 5: Plant oaks
+        Motion (ordinary), needing more than 1/2 of the votes cast
+        Result: CARRIED (vote 1 of 1, closed at 19:03:40)
+        For (3): Ada Okafor; Ben Hartley; Dev Patel
+        Against (1): Lin, Grace
+        Recused (1): Carmen Ruiz
+        Quorum: 4 of 5, with 3 needed
+        Majority: 3 of 4, with 3 needed
+
+      No file of corrections was given.
+
+      """)
+
+    expect not run_command("{plain_minutes} --question 1").stdout.contains("Not applied")
+  })
+}
+
+test "a conflict isn't applied if its question was only moved after the damage" with scenarios {
+  with_five([], () => {
+    write_file("meeting", console_file(mistaken_conflicts[..16]))
+    note = "19:01:20  Not applied: a conflict on question 5 for Carmen Ruiz, "
+      + "as these records have no such question (record 9)\n"
+    expect run_command("report meeting --rules rules --salvage").stdout.contains("\n  {note}")
+    expect run_command("{plain_minutes} --salvage").stdout.contains("\n{note}")
+  })
+}
