@@ -9,6 +9,9 @@ pub const initials: List<Text> = ["A", "B", "C", "D"]
 // The questions' numbers, in the order that they're moved
 pub const numbers: List<u16> = [7, 0, 65_535, 2]
 
+// No question has these.
+const unused_numbers: List<u16> = [1, 8, 11, 65_534]
+
 pub type Index = Int where 0 <= it <= 3  // A member's or a question's place in those lists
 pub type Slot = u16 where it <= 5  // A seat or a card. Nobody holds card 4, and 5 is A's spare.
 
@@ -38,6 +41,7 @@ pub type Act =
   | leaves(Slot)
   | presses(Slot, Button)
   | declares(card: Slot, question: Index)
+  | declares_unused(card: Slot, number: Index)
 
 // What's pressed as voting opens. Four seats' buttons make many votes close ones. One seat's may be
 // the only press, and not be counted.
@@ -93,6 +97,7 @@ pub type Model {
   lost_presses: List<Slot> = [],  // the seat of each of those that was nobody's
   polls: List<Poll> = [],
   notes: Text = "",
+  unapplied: Text = "",  // the notes on conflicts that had no effect
   granted: List<Request> = [],
 }
 
@@ -262,13 +267,25 @@ fn Model.carry_out(edit self, act: Act) {
     }
     :declares(card, question) => {
       @events.push(declare(card, numbers[question]))
-      member = owner(card) else return @note(
-        "Not applied: a conflict on question {numbers[question]} for card {card}, which belongs to no member"
-      )
+      member = owner(card) else return @not_applied(card, numbers[question])
       @people[member].conflicts.push(question)
       @note("{initials[member]} declared a conflict on question {numbers[question]}")
     }
+    :declares_unused(card, at) => {
+      @events.push(declare(card, unused_numbers[at]))
+      @not_applied(card, unused_numbers[at])
+    }
   }
+}
+
+fn Model.not_applied(edit self, card: Slot, number: u16) {
+  words = "Not applied: a conflict on question {number} for " + match owner(card) {
+    some(member) => "{initials[member]}, as these records have no such question"
+    none => "card {card}, which belongs to no member"
+  }
+
+  @note(words)
+  @unapplied.add("{@clock()}  {words} (record {@events.size})\n")
 }
 
 fn Model.vacate(edit self, seat: Slot) {
@@ -486,6 +503,7 @@ pub fn Model.minutes(self) -> Text {
   var text = "Four, meeting of 2027-01-05\n\n"
     + group("Attended", marks, "came")
     + group("Did not attend", marks, "didn't")
+  if not @unapplied.is_empty() { text.add("\n{@unapplied}") }
 
   var decided = List<Poll>()
   for at, poll in @polls {
