@@ -40,6 +40,9 @@
   at the close, in the rules' order. Corrections don't add or remove those lines.
 - A conflict of interest covers the question that it names and every amendment below it, from when
   it's declared. It doesn't undo a vote that has already closed.
+- A conflict is noted as "Not applied" if its card belongs to no member, or else if its question is moved
+  nowhere in the records that were read. So that includes a question that's only moved after the damage
+  in a salvaged file. The full minutes have those notes as the report does, but with no indent.
 - If a vote is opened again, but never closed, the earlier vote stands.
 - A conflict that's declared before an empty retake doesn't undo the vote that stands. It's printed
   under that vote, as one that was declared only after it closed.
@@ -91,8 +94,9 @@
 - The minutes print a correction under its question, with the number that it has in the report. The
   corrected result is DIFFERENT whenever its words are, so LOST differs from having no quorum.
 - `minutes --question` prints one question's block, with its "Amended by" lines and its corrections, and
-  no blank line in front. The heading, the attendance, the comings and goings and all other blocks are
-  left out. Without `--corrections`, a blank line and the line that says so still follow.
+  no blank line in front. The heading, the attendance, the "Not applied" notes, the comings and goings
+  and all other blocks are left out. Without `--corrections`, a blank line and the line that says so
+  still follow.
 - `--question` takes any motion or amendment that was moved, by a number that's written as for `correct`.
   If there's no such question, nothing is printed, and the exit code is 1.
 - A question's minute from a salvaged file begins with the INCOMPLETE warning and a blank line, and the

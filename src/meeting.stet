@@ -171,6 +171,7 @@ pub fn reconstruct(records: [Record], council: Rules) -> Meeting {
     votes.push(Vote { question, at, time: records[at].time, ending: :left_open, is_empty })
   }
 
+  for edit note in notes { note.remark.settle(business) }
   Meeting { began: records.first()?.time, agenda: business, votes, notes }
 }
 

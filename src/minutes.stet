@@ -69,6 +69,7 @@ pub fn write<E>(
 
   movements = attendance.movements(records, council.members)
   emit(attendance_block(movements, council), add)
+  emit(unapplied_conflicts(held, council), add)
 
   ordered = items(held)
   amendments = amendments_by_question(ordered, council)
@@ -186,6 +187,15 @@ fn item_for(question: Question, votes: [Vote]) -> Item {
   }
 
   Item { question, decision }
+}
+
+fn unapplied_conflicts(held: Meeting, council: Rules) -> Text {
+  notes = held.notes.filter(note => note.remark.is_unapplied_conflict())
+  if notes.is_empty() { return "" }
+
+  var text = "\n"
+  for note in notes { text.add(report.note_line(note, council, "")) }
+  text
 }
 
 fn comings_and_goings(movements: [Movement], council: Rules) -> Text {

@@ -12,6 +12,7 @@ pub type Remark =
   | recused_press(MemberIndex, QuestionNumber)
   | conflict(MemberIndex, QuestionNumber)
   | unidentified_conflict(Card, QuestionNumber)
+  | conflict_without_question(MemberIndex, QuestionNumber)
 
 // Takes the meeting as it was just before the event. `open` is the question that's being voted on.
 pub fn about(
@@ -39,6 +40,17 @@ pub fn about(
   }
 }
 
+// A conflict may come before its question, so only the final agenda shows that it had none.
+pub fn Remark.settle(edit self, business: Agenda) {
+  if self is :conflict(member, question) and not business.has(question) {
+    self = :conflict_without_question(member, question)
+  }
+}
+
+pub fn Remark.is_unapplied_conflict(self) -> Bool {
+  self is :unidentified_conflict(_, _) | :conflict_without_question(_, _)
+}
+
 pub fn Remark.words(self, members: [Member]) -> Text {
   match self {
     :unknown_card(seat, card) => "Card {card} in seat {seat} belongs to no member"
@@ -51,5 +63,6 @@ pub fn Remark.words(self, members: [Member]) -> Text {
       "{members[member].name} declared a conflict on question {question}"
     :unidentified_conflict(card, question) =>
       "Not applied: a conflict on question {question} for card {card}, which belongs to no member"
+    :conflict_without_question(member, question) => "Not applied: a conflict on question {question} for {members[member].name}, as these records have no such question"
   }
 }

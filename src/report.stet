@@ -6,7 +6,7 @@ import unicode
 import ./console { Damage, Question }
 import ./corrections { Entry, Register }
 import ./listing { clock_time }
-import ./meeting { Meeting, Vote }
+import ./meeting { Meeting, Note, Vote }
 import ./rules { Majority, MemberIndex, Rules }
 import ./tally { Outcome, Position, Tally }
 
@@ -129,12 +129,13 @@ fn notes_section(held: Meeting, council: Rules) -> Text {
   if held.notes.is_empty() { return "" }
 
   var text = "\nNotes\n"
-  for note in held.notes {
-    text.add("  {clock_time(note.time)}  {note.remark.words(council.members)}")
-    text.add(" (record {note.record_number})\n")
-  }
-
+  for note in held.notes { text.add(note_line(note, council, "  ")) }
   text
+}
+
+pub fn note_line(note: Note, council: Rules, indent: Str) -> Text {
+  words = note.remark.words(council.members)
+  "{indent}{clock_time(note.time)}  {words} (record {note.record_number})\n"
 }
 
 const see_corrections = "  A clerk has corrected this roll call. See the corrections below.\n"
