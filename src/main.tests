@@ -1333,3 +1333,38 @@ test "a conflict isn't applied if its question was only moved after the damage" 
     expect run_command("{plain_minutes} --salvage").stdout.contains("\n{note}")
   })
 }
+
+const five_seated = three_seated + [sit(4, 4), sit(5, 5)]
+
+// A vote in which the first members, this many of the five, press yes, and the others no.
+fn divided(question: u16, ayes: Int) -> List<Event> {
+  vote(question, List.filled_by(5, at => if at < ayes { Button.yes } else { Button.no }))
+}
+
+test "a minute says that an amendment was itself amended, and goes no deeper" with scenarios {
+  events = five_seated
+    + [depot, five_years, amendment(3, 2, "Replace five with fifty")]
+    + [amendment(4, 3, "Replace fifty with forty")]
+    + divided(4, 3)
+    + divided(3, 3)
+    + [amendment(5, 2, "Add a break clause")]
+    + divided(5, 1)
+    + divided(2, 3)
+    + divided(1, 4)
+  with_five(events, () => {
+    expect run_command("{plain_minutes} --question 1") == printed("""
+      Question 1: Lease the depot
+        Motion (ordinary), needing more than 1/2 of the votes cast
+        Amended by question 2: Limit it to five years
+          Question 2 was itself amended by question 3
+        Result: CARRIED (vote 1 of 1, closed at 19:07:20)
+        For (4): Ada Okafor; Ben Hartley; Carmen Ruiz; Dev Patel
+        Against (1): Lin, Grace
+        Quorum: 5 of 5, with 3 needed
+        Majority: 4 of 5, with 3 needed
+
+      No file of corrections was given.
+
+      """)
+  })
+}
