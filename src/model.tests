@@ -498,6 +498,19 @@ fn Setup.count(self, stances: [Text], item: Item) -> (Text, Text) {
 
 // ## The minutes
 
+// Returns the deciding votes, in the order that they closed.
+fn deciders(polls: [Poll]) -> List<Poll> {
+  var decided = List<Poll>()
+  for at, poll in polls {
+    own = polls.filter(other => other.question == poll.question)
+    if decider(own) == polls[..at].count(other => other.question == poll.question) {
+      decided.push(poll)
+    }
+  }
+
+  decided
+}
+
 pub fn Model.minutes(self) -> Text {
   marks: List<Text> = @people.map(person => if person.has_sat { "came" } else { "didn't" })
   var text = "Four, meeting of 2027-01-05\n\n"
@@ -512,7 +525,7 @@ pub fn Model.minutes(self) -> Text {
     if decider(own) != place { continue }
 
     if decided.last() is some(previous) { text.add(poll.changes_since(previous)) }
-    text.add(@heading(poll.question) + @amendments(poll.question, decided))
+    text.add(@heading(poll.question) + @amendments(poll.question))
     text.add("  Result: {@outcome(poll.question, poll.stances)} ")
     text.add("(vote {place + 1} of {own.size}, {poll.ending})\n")
     lines = @grouped(poll.question, poll.stances) + @late_conflicts(poll) + poll.leavers()
@@ -522,7 +535,7 @@ pub fn Model.minutes(self) -> Text {
 
   for question in 0..4 {
     if decided.any(poll => poll.question == question) { continue }
-    text.add(@heading(question) + @amendments(question, decided))
+    text.add(@heading(question) + @amendments(question))
     text.add("  Result: NOT DECIDED, as no vote was completed\n")
   }
 
@@ -583,12 +596,23 @@ fn Model.outcome(self, question: Index, stances: [Text]) -> Text {
   @setup.count(stances, @setup.items[question]).1
 }
 
-fn Model.amendments(self, question: Index, decided: [Poll]) -> Text {
+// Returns the deciding votes of the amendments that a question is "Amended by".
+fn Model.amended_by(self, question: Index) -> List<Poll> {
+  decided = deciders(@polls)
+  place = decided.find_where(poll => poll.question == question) else decided.size
+  decided[..place].filter(
+    poll => @setup.parent(poll.question) == question
+      and @outcome(poll.question, poll.stances) == "CARRIED"
+  )
+}
+
+fn Model.amendments(self, question: Index) -> Text {
   var text = ""
-  for poll in decided {
-    if @setup.parent(poll.question) == question
-        and @outcome(poll.question, poll.stances) == "CARRIED" {
-      text.add("  Amended by question {numbers[poll.question]}: Title {poll.question}\n")
+  for poll in @amended_by(question) {
+    number = numbers[poll.question]
+    text.add("  Amended by question {number}: Title {poll.question}\n")
+    for inner in @amended_by(poll.question) {
+      text.add("    Question {number} was itself amended by question {numbers[inner.question]}\n")
     }
   }
 

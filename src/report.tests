@@ -1,5 +1,6 @@
 // Takes generated meetings, rules and corrections from their files to the printed report and
 // minutes, whole and a question at a time, and compares all of them with a plain model's.
+import ./console { Button }
 import ./corrections { Correction }
 import ./fixtures { console_file }
 import ./minutes
@@ -59,13 +60,18 @@ fn expect_agreement(take plain: Model, requests: [Request]) {
     expect excerpt == plain.minute(Index(at))
   }
 
-  // Corrections only add their own lines to the minutes. No other line is indented twice.
+  // Corrections only add their own lines to the minutes.
   var uncorrected = ""
   empty = corrections.load([], "abc", held, council.members)
   minutes.write(records, held, none, empty, council, piece => uncorrected.add(piece.utf8_lossy()))
-  added = ["  Correction ", "  As corrected, ", "    "]
-  expect output.lines().filter(line => not added.any(start => line.starts_with(start)))
-    == uncorrected.lines()
+  expect output.lines().filter(line => not is_from_a_correction(line)) == uncorrected.lines()
+}
+
+// The only other lines that are indented twice say what was done to an amendment.
+fn is_from_a_correction(line: Str) -> Bool {
+  line.starts_with("  Correction ")
+    or line.starts_with("  As corrected, ")
+    or (line.starts_with("    ") and not line.contains(" was "))
 }
 
 test "the whole report matches a plain model" (
@@ -93,4 +99,45 @@ test "corrections match a plain model, even if they're all sent twice" (
   requests: Requests,
 ) {
   expect_agreement(Model(setup, rounds, false), requests + requests)
+}
+
+// Few of the meetings above have several amendments that carry, so these have little else.
+type Ballot = all_for | one_against | tied | three_walk_out | nobody_presses | abandoned
+
+fn round_for(question: Index, ballot: Ballot) -> Round {
+  buttons: [Button; 4] = match ballot {
+    :one_against => [:yes, :yes, :yes, :no]
+    :tied => [:yes, :yes, :no, :no]
+    else => [:yes; 4]
+  }
+
+  round = Round {
+    question,
+    opening: if ballot is :nobody_presses { :no_seat } else { :four_seats(buttons) },
+    during: [],
+    is_abandoned: ballot is :abandoned,
+    afterward: [],
+  }
+
+  if ballot is not :three_walk_out { return round }
+  Round {
+    ..round,
+    opening: :one_seat(0, :yes),
+    during: [:leaves(1), :leaves(2), :leaves(3)],
+    afterward: [:sits(1, 1), :sits(2, 2), :sits(3, 3)],
+  }
+}
+
+test "amendments match the model, however they nest, are taken again and are corrected" (
+  drawn: Setup,
+  opening: [Ballot; 4],
+  later: List<(Index, Ballot)>,
+  requests: Requests,
+) {
+  // Each question but the first amends an earlier one. They're first put from the last one back.
+  var setup = drawn
+  for at in 1..4 { setup.items[at].back = 1 + setup.items[at].back % at }
+  rounds = List.filled_by(4, at => round_for(Index(3 - at), opening[at]))
+    + later.map(((question, ballot)) => round_for(question, ballot))
+  expect_agreement(Model(setup, rounds, false), requests)
 }
