@@ -86,6 +86,8 @@
   before the question's corrections, which don't remove them.
 - "Amended by" lists a question's direct amendments that carried and are printed before it, in that
   order. An amendment that carries after its question was decided isn't listed.
+- Under an "Amended by" line, there's a "was itself amended" line for each "Amended by" line in that
+  amendment's own block, in the same order. They go no deeper.
 - Between two decided questions, the minutes name each member who was in a seat when one deciding vote
   closed, but not the other. The time is that of the last record before the later close that left them
   with no seat, or gave them one when they had none. Being displaced by another card is leaving, and

@@ -794,6 +794,7 @@ test "questions come as they were decided, each with the amendments that had car
         Motion (ordinary), needing more than 1/2 of the votes cast
         Amended by question 4: By May
         Amended by question 2: In green
+          Question 2 was itself amended by question 3
         Result: CARRIED (vote 2 of 3, closed at 19:06:10)
         For (3): Ada Okafor; Ben Hartley; Carmen Ruiz
         Absent (2): Dev Patel; Lin, Grace

@@ -23,6 +23,7 @@ data Decision {
 data Item { question: Question, decision: Decision? }
 
 type LinesByQuestion = Map<QuestionNumber, Text>
+type ItemsByQuestion = Map<QuestionNumber?, List<Item>>
 
 // Says that an item has the roll call of the vote that decides its question, if any does.
 spec fn Item.is_faithful(self, votes: [Vote]) -> Bool {
@@ -72,7 +73,7 @@ pub fn write<E>(
   emit(unapplied_conflicts(held, council), add)
 
   ordered = items(held)
-  amendments = amendments_by_question(ordered, council)
+  amendments = amendments_by_question(ordered)
   corrections = corrections_by_question(register, council)
   var previous_close: Size? = none
   for item in ordered {
@@ -115,7 +116,7 @@ pub fn excerpt(
 
   ordered = items(held)
   item = try ordered.first_where(each => each.question.number == number)
-  amendments = amendments_by_question(ordered, council)
+  amendments = amendments_by_question(ordered)
   corrections = corrections_by_question(register, council)
 
   // The warning stays, or a letter could give as final a vote that was taken again.
@@ -128,7 +129,7 @@ pub fn excerpt(
 spec fn block_for(item: Item, held: Meeting, register: Register?, council: Rules) -> Text {
   require item.is_faithful(held.votes)
 
-  amendments = amendments_by_question(items(held), council)
+  amendments = amendments_by_question(items(held))
   corrections = corrections_by_question(register, council)
   question_block(item, amendments, corrections, held, register, council)
 }
@@ -213,7 +214,7 @@ fn comings_and_goings(movements: [Movement], council: Rules) -> Text {
 // Returns all that the minutes say of one question, after a blank line.
 fn question_block(
   item: Item,
-  amendments: LinesByQuestion,
+  amendments: ItemsByQuestion,
   corrections: LinesByQuestion,
   held: Meeting,
   register: Register?,
@@ -223,7 +224,7 @@ fn question_block(
   claim gives_result(result, item.question, held, council)
 
   question = item.question
-  var text = as_recorded(item, amendments.get(question.number) else "", held, council)
+  var text = as_recorded(item, amendment_lines(item, amendments, council), held, council)
   decision = item.decision else return text
 
   if corrections.get(question.number) is some(lines) { text.add(lines) }
@@ -266,22 +267,35 @@ fn lost_presses(seats: [Seat]) -> Text {
   text
 }
 
-// A question is only "Amended by" those that carried, and come before it in the minutes.
-fn amendments_by_question(ordered: [Item], council: Rules) -> LinesByQuestion {
-  var lines = LinesByQuestion(), passed = Set<QuestionNumber>()
-  for item in ordered {
-    question = item.question
-    passed.add(question.number)
-    if question.amends is some(amended)
-        and not passed.has(amended)
-        and item.decision is some(decision)
-        and report.tally_of(decision.roll_call, question, council).outcome is :carried {
-      title = printf.replace_control_chars(question.title)
-      lines.get_or_insert(amended, "").add("  Amended by question {question.number}: {title}\n")
+// Returns each question's direct amendments, in the order of their blocks.
+fn amendments_by_question(ordered: [Item]) -> ItemsByQuestion {
+  ordered.filter(item => item.question.amends is not none).group_by(item => item.question.amends)
+}
+
+// A question is only "Amended by" those that carried before it was decided, if it ever was.
+fn amended_by(item: Item, amendments: ItemsByQuestion, council: Rules) -> List<Item> {
+  direct = amendments.get(item.question.number) else return []
+  direct.filter(amendment => amendment.had_carried(item.decision?.at, council))
+}
+
+fn Item.had_carried(self, close: Size?, council: Rules) -> Bool {
+  decision = @decision else return false
+  if close is some(at) and decision.at > at { return false }
+  report.tally_of(decision.roll_call, @question, council).outcome is :carried
+}
+
+fn amendment_lines(item: Item, amendments: ItemsByQuestion, council: Rules) -> Text {
+  var text = ""
+  for amendment in amended_by(item, amendments, council) {
+    number = amendment.question.number
+    title = printf.replace_control_chars(amendment.question.title)
+    text.add("  Amended by question {number}: {title}\n")
+    for inner in amended_by(amendment, amendments, council) {
+      text.add("    Question {number} was itself amended by question {inner.question.number}\n")
     }
   }
 
-  lines
+  text
 }
 
 fn corrections_by_question(register: Register?, council: Rules) -> LinesByQuestion {
