@@ -1369,3 +1369,59 @@ test "a minute says that an amendment was itself amended, and goes no deeper" wi
       """)
   })
 }
+
+test "a minute lists the amendments that stood when it was decided, and how they ended"
+    with scenarios {
+  events = five_seated
+    + [depot, five_years]
+    + divided(2, 3)
+    + [amendment(3, 1, "Double the rent")]
+    + divided(3, 4)
+    + [amendment(4, 1, "Keep the slipway")]
+    + divided(4, 1)
+    + [amendment(5, 1, "Review it yearly")]
+    + divided(5, 5)
+    + divided(1, 4)
+    + divided(3, 2)
+    + divided(2, 3)
+    + divided(4, 4)
+    + vote(5, [])
+  with_five(events, () => {
+    expect run_command("{plain_minutes} --question 1") == printed("""
+      Question 1: Lease the depot
+        Motion (ordinary), needing more than 1/2 of the votes cast
+        Amended by question 5: Review it yearly
+        Amended by question 3: Double the rent
+          Question 3 was taken again later: LOST
+        Amended by question 2: Limit it to five years
+          Question 2 was taken again later: CARRIED
+        Result: CARRIED (vote 1 of 1, closed at 19:07:20)
+        For (4): Ada Okafor; Ben Hartley; Carmen Ruiz; Dev Patel
+        Against (1): Lin, Grace
+        Quorum: 5 of 5, with 3 needed
+        Majority: 4 of 5, with 3 needed
+
+      No file of corrections was given.
+
+      """)
+  })
+}
+
+test "an amendment's final result follows its own amendments, even without a quorum"
+    with scenarios {
+  events = five_seated
+    + [depot, five_years, amendment(3, 2)]
+    + divided(3, 3)
+    + divided(2, 3)
+    + divided(1, 3)
+    + [leave(3), leave(4), leave(5)]
+    + vote(2, [:yes])
+  with_five(events, () => {
+    expect run_command("{plain_minutes} --question 1").stdout.lines()[2..6] == [
+      "  Amended by question 2: Limit it to five years",
+      "    Question 2 was itself amended by question 3",
+      "    Question 2 was taken again later: NOT DECIDED, as there was no quorum",
+      "  Result: CARRIED (vote 1 of 1, closed at 19:04:40)",
+    ]
+  })
+}
