@@ -596,14 +596,21 @@ fn Model.outcome(self, question: Index, stances: [Text]) -> Text {
   @setup.count(stances, @setup.items[question]).1
 }
 
+// Returns the votes that would be the deciding ones if the meeting had ended just before this
+// question was decided.
+fn Model.standing_at(self, question: Index) -> List<Poll> {
+  decided = deciders(@polls)
+  own = decided.first_where(poll => poll.question == question) else return decided
+  deciders(@polls[..@polls.find(own) else panic("it was held")])
+}
+
 // Returns the deciding votes of the amendments that a question is "Amended by".
 fn Model.amended_by(self, question: Index) -> List<Poll> {
-  decided = deciders(@polls)
-  place = decided.find_where(poll => poll.question == question) else decided.size
-  decided[..place].filter(
-    poll => @setup.parent(poll.question) == question
-      and @outcome(poll.question, poll.stances) == "CARRIED"
-  )
+  carried = @standing_at(question)
+    .filter(poll => @outcome(poll.question, poll.stances) == "CARRIED")
+    .map(poll => poll.question)
+  deciders(@polls)
+    .filter(poll => @setup.parent(poll.question) == question and carried.has(poll.question))
 }
 
 fn Model.amendments(self, question: Index) -> Text {
@@ -613,6 +620,11 @@ fn Model.amendments(self, question: Index) -> Text {
     text.add("  Amended by question {number}: Title {poll.question}\n")
     for inner in @amended_by(poll.question) {
       text.add("    Question {number} was itself amended by question {numbers[inner.question]}\n")
+    }
+
+    if not @standing_at(question).has(poll) {
+      outcome = @outcome(poll.question, poll.stances)
+      text.add("    Question {number} was taken again later: {outcome}\n")
     }
   }
 
