@@ -84,10 +84,13 @@
 - A question's block has one "Not counted" line for each seat that pressed during the deciding vote while
   it had no identified member, even if a member pressed there too. They go by rising seat number, just
   before the question's corrections, which don't remove them.
-- "Amended by" lists a question's direct amendments that carried and are printed before it, in that
-  order. An amendment that carries after its question was decided isn't listed.
+- "Amended by" lists a question's direct amendments that stood as carried when its deciding vote closed,
+  judged only by the votes that had closed by then, in the order of their blocks. One that first carries
+  after that isn't listed. A question with no completed vote lists those that carried in the end.
 - Under an "Amended by" line, there's a "was itself amended" line for each "Amended by" line in that
-  amendment's own block, in the same order. They go no deeper.
+  amendment's own block, in the same order. They go no deeper. If the amendment's deciding vote closed
+  after the question's, a "taken again later" line follows, with its final result. An empty retake
+  decides nothing, so it gives no such line.
 - Between two decided questions, the minutes name each member who was in a seat when one deciding vote
   closed, but not the other. The time is that of the last record before the later close that left them
   with no seat, or gave them one when they had none. Being displaced by another card is leaving, and

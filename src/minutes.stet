@@ -11,16 +11,16 @@ import ./tally { Outcome, Position, RollCall }
 
 // The vote that decided a question.
 data Decision {
-  number: Int,       // among the votes on that question, counting from 1
-  vote_count: Size,  // how many of those there were
-  at: Size,          // the index of the record that closed it
+  number: Int,  // among the votes on that question, counting from 1
+  at: Size,     // the index of the record that closed it
   time: Moment,
   roll_call: RollCall,
   departed: List<MemberIndex>,
   unidentified: List<Seat>,
 }
 
-data Item { question: Question, decision: Decision? }
+// `votes` are all those on this question.
+data Item { question: Question, votes: List<Vote>, decision: Decision? }
 
 type LinesByQuestion = Map<QuestionNumber, Text>
 type ItemsByQuestion = Map<QuestionNumber?, List<Item>>
@@ -162,7 +162,6 @@ fn items(held: Meeting) -> List<Item> {
   found
 }
 
-// `votes` are all those on this question.
 fn item_for(question: Question, votes: [Vote]) -> Item {
   claim result.question == question
   claim every all: List<Vote> {
@@ -174,12 +173,11 @@ fn item_for(question: Question, votes: [Vote]) -> Item {
   }
 
   deciding = meeting.deciding_vote(votes, question.number)
-    else return Item { question, decision: none }
+    else return Item { question, votes, decision: none }
   :closed(roll_call, departed, unidentified) =
     deciding.ending else panic("only a closed vote decides")
   decision = Decision {
     number: votes.count(vote => vote.at <= deciding.at),
-    vote_count: votes.size,
     at: deciding.at,
     time: deciding.time,
     roll_call,
@@ -187,7 +185,7 @@ fn item_for(question: Question, votes: [Vote]) -> Item {
     unidentified,
   }
 
-  Item { question, decision }
+  Item { question, votes, decision }
 }
 
 fn unapplied_conflicts(held: Meeting, council: Rules) -> Text {
@@ -250,7 +248,7 @@ fn as_recorded(item: Item, amendments: Str, held: Meeting, council: Rules) -> Te
   prove result_words == "  Result: " + report.result_of(question, held, council)
   heading
     + result_words
-    + " (vote {decision.number} of {decision.vote_count}, closed at {clock_time(decision.time)})\n"
+    + " (vote {decision.number} of {item.votes.size}, closed at {clock_time(decision.time)})\n"
     + groups(decision.roll_call, council, "  ")
     + report.quorum_and_majority(counted, "  ")
     + report.late_conflicts(decision.roll_call, recused, council, "  ")
@@ -272,16 +270,19 @@ fn amendments_by_question(ordered: [Item]) -> ItemsByQuestion {
   ordered.filter(item => item.question.amends is not none).group_by(item => item.question.amends)
 }
 
-// A question is only "Amended by" those that carried before it was decided, if it ever was.
+// A question is "Amended by" those that stood as carried when it was decided. If it never was, it's
+// those that did at the end.
 fn amended_by(item: Item, amendments: ItemsByQuestion, council: Rules) -> List<Item> {
   direct = amendments.get(item.question.number) else return []
-  direct.filter(amendment => amendment.had_carried(item.decision?.at, council))
+  direct.filter(amendment => amendment.stood_as_carried(item.decision?.at, council))
 }
 
-fn Item.had_carried(self, close: Size?, council: Rules) -> Bool {
-  decision = @decision else return false
-  if close is some(at) and decision.at > at { return false }
-  report.tally_of(decision.roll_call, @question, council).outcome is :carried
+// Judges only by the votes that ended before the record at `close`, or by all if there's none.
+fn Item.stood_as_carried(self, close: Size?, council: Rules) -> Bool {
+  earlier = @votes.filter(vote => if close is some(at) { vote.at < at } else { true })
+  some(:closed(roll_call, _, _)) =
+    meeting.deciding_vote(earlier, @question.number)?.ending else return false
+  report.tally_of(roll_call, @question, council).outcome is :carried
 }
 
 fn amendment_lines(item: Item, amendments: ItemsByQuestion, council: Rules) -> Text {
@@ -292,6 +293,11 @@ fn amendment_lines(item: Item, amendments: ItemsByQuestion, council: Rules) -> T
     text.add("  Amended by question {number}: {title}\n")
     for inner in amended_by(amendment, amendments, council) {
       text.add("    Question {number} was itself amended by question {inner.question.number}\n")
+    }
+
+    if item.decision is some(own) and amendment.decision is some(last) and last.at > own.at {
+      verdict = report.verdict_of(last.roll_call, amendment.question, council)
+      text.add("    Question {number} was taken again later: {verdict}\n")
     }
   }
 

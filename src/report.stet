@@ -224,7 +224,7 @@ pub fn tally_of(roll_call: [Position], question: Question, council: Rules) -> Ta
   tally.decide(roll_call, council.quorum, majority_for(question, council))
 }
 
-fn verdict_of(roll_call: [Position], question: Question, council: Rules) -> Str {
+pub fn verdict_of(roll_call: [Position], question: Question, council: Rules) -> Str {
   outcome_words(tally_of(roll_call, question, council).outcome)
 }
 
