@@ -1425,3 +1425,67 @@ test "an amendment's final result follows its own amendments, even without a quo
     ]
   })
 }
+
+// The corrections would make amendment 2 LOST and amendment 3 CARRIED, and leave amendment 4.
+fn with_corrected_amendments(ending: [Event], scene: fn()) {
+  events = five_seated
+    + [depot, five_years]
+    + divided(2, 3)
+    + [amendment(3, 1, "Double the rent")]
+    + divided(3, 2)
+    + [amendment(4, 1, "Keep the slipway")]
+    + divided(4, 5)
+  with_five(events + ending, () => {
+    saved = [
+      saved_line("Lin, Grace", "yes", question: 3),
+      saved_line("Ada Okafor", "no", question: 2),
+      saved_line("Dev Patel", "no", question: 4),
+    ]
+    write_file("log", saved.join("\n") + "\n")
+    scene()
+  })
+}
+
+test "a minute ends with each amendment whose result would differ as corrected" with scenarios {
+  with_corrected_amendments(divided(1, 4), () => {
+    saved = read_file_bytes("log") else panic("there are corrections")
+    write_file("log", concat([saved, saved_line("Lin, Grace", "abstain", "Told the chair")]))
+    expect run_command("{corrected_minutes} --question 1") == printed("""
+      Question 1: Lease the depot
+        Motion (ordinary), needing more than 1/2 of the votes cast
+        Amended by question 2: Limit it to five years
+        Amended by question 4: Keep the slipway
+        Result: CARRIED (vote 1 of 1, closed at 19:06:00)
+        For (4): Ada Okafor; Ben Hartley; Carmen Ruiz; Dev Patel
+        Against (1): Lin, Grace
+        Quorum: 5 of 5, with 3 needed
+        Majority: 4 of 5, with 3 needed
+        Correction 4, by Jo Marsh on 2027-01-06 at 09:00:00 UTC
+          Question 1: Lin, Grace, from "no" to "abstain"
+          Reason: Told the chair
+        As corrected, the result would be the same: CARRIED
+          For (4): Ada Okafor; Ben Hartley; Carmen Ruiz; Dev Patel
+          Abstained (1): Lin, Grace
+          Quorum: 5 of 5, with 3 needed
+          Majority: 4 of 4, with 3 needed
+        As corrected, the result of amendment 2 would be DIFFERENT: LOST
+        As corrected, the result of amendment 3 would be DIFFERENT: CARRIED
+
+      """)
+  })
+}
+
+test "a question with no completed vote also names its corrected amendments" with scenarios {
+  with_corrected_amendments([], () => {
+    expect run_command("{corrected_minutes} --question 1") == printed("""
+      Question 1: Lease the depot
+        Motion (ordinary), needing more than 1/2 of the votes cast
+        Amended by question 2: Limit it to five years
+        Amended by question 4: Keep the slipway
+        Result: NOT DECIDED, as no vote was completed
+        As corrected, the result of amendment 2 would be DIFFERENT: LOST
+        As corrected, the result of amendment 3 would be DIFFERENT: CARRIED
+
+      """)
+  })
+}
