@@ -530,13 +530,14 @@ pub fn Model.minutes(self) -> Text {
     text.add("(vote {place + 1} of {own.size}, {poll.ending})\n")
     lines = @grouped(poll.question, poll.stances) + @late_conflicts(poll) + poll.leavers()
     text.add(lines.replace("    ", "  ") + poll.not_counted() + @corrections_to(poll))
+    text.add(@corrected_amendments(poll.question))
     decided.push(poll)
   }
 
   for question in 0..4 {
     if decided.any(poll => poll.question == question) { continue }
     text.add(@heading(question) + @amendments(question))
-    text.add("  Result: NOT DECIDED, as no vote was completed\n")
+    text.add("  Result: NOT DECIDED, as no vote was completed\n" + @corrected_amendments(question))
   }
 
   text
@@ -590,6 +591,20 @@ fn Model.corrections_to(self, poll: Poll) -> Text {
   text
     + "  As corrected, the result would be {word}: {outcome}\n"
     + @grouped(poll.question, stances)
+}
+
+// Goes by what each amendment's own block says of its corrections.
+fn Model.corrected_amendments(self, question: Index) -> Text {
+  var text = ""
+  for poll in deciders(@polls) {
+    if @setup.parent(poll.question) != question { continue }
+    if @corrections_to(poll).cut_text("would be DIFFERENT: ").1 is some(rest) {
+      text.add("  As corrected, the result of amendment {numbers[poll.question]} ")
+      text.add("would be DIFFERENT: {rest.lines()[0]}\n")
+    }
+  }
+
+  text
 }
 
 fn Model.outcome(self, question: Index, stances: [Text]) -> Text {
