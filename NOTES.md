@@ -23,12 +23,16 @@
 10. The minutes never disagree with the report. Each question appears exactly once, with the same
     result, and each member is in exactly one group of its roll call, the one for their position in
     the deciding vote.
-11. Corrections only add to the minutes: their own lines, and the roll call as corrected. Every other
-    line, "Amended by" included, is the same as with an empty file of corrections.
+11. Corrections only add to the minutes: their own lines, the roll call as corrected, and the line for
+    an amendment whose result would differ. Every other line, "Amended by" included, is the same as with
+    an empty file of corrections.
 12. A question's block is the same, line for line, on its own as in the full minutes from the same
     files.
 13. A question's minute never passes over a press in its deciding vote that came from a seat with no
     identified member, and never credits it to anyone.
+14. A question's minute lists exactly the direct amendments that stood as carried when it was decided,
+    and says so if one was itself amended, was decided again later, or would have a different result as
+    corrected.
 
 ## Other rules
 - The order of the records says what came first. Their times are only printed.
@@ -98,6 +102,8 @@
   and if one record gives two, the leaving comes first.
 - The minutes print a correction under its question, with the number that it has in the report. The
   corrected result is DIFFERENT whenever its words are, so LOST differs from having no quorum.
+- A question's block, even with no completed vote, ends with a line for each direct amendment whose result
+  as corrected is DIFFERENT, whether or not it's under "Amended by", in the order of their blocks.
 - `minutes --question` prints one question's block, with its "Amended by" lines and its corrections, and
   no blank line in front. The heading, the attendance, the "Not applied" notes, the comings and goings
   and all other blocks are left out. Without `--corrections`, a blank line and the line that says so

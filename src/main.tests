@@ -1037,6 +1037,7 @@ test "each correction goes under its question, with the roll call that it would 
           Against (2): Dev Patel; Lin, Grace
           Quorum: 5 of 5, with 3 needed
           Majority: 3 of 5, with 3 needed
+        As corrected, the result of amendment 2 would be DIFFERENT: LOST
 
       """)
   })

@@ -223,15 +223,11 @@ fn question_block(
 
   question = item.question
   var text = as_recorded(item, amendment_lines(item, amendments, council), held, council)
-  decision = item.decision else return text
+  kept = register else return text
 
   if corrections.get(question.number) is some(lines) { text.add(lines) }
-  if register is some(kept) and kept.corrected.get(question.number) is some(roll_call) {
-    recorded = report.tally_of(decision.roll_call, question, council).outcome
-    text.add(as_corrected(roll_call, recorded, question, council))
-  }
-
-  text
+  text.add(as_corrected(item, kept, council))
+  text + corrected_amendments(amendments.get(question.number) else [], kept, council)
 }
 
 fn as_recorded(item: Item, amendments: Str, held: Meeting, council: Rules) -> Text {
@@ -315,17 +311,31 @@ fn corrections_by_question(register: Register?, council: Rules) -> LinesByQuesti
   lines
 }
 
-fn as_corrected(
-  roll_call: [Position],
-  recorded: Outcome,
-  question: Question,
-  council: Rules,
-) -> Text {
-  counted = report.tally_of(roll_call, question, council)
-  comparison = if counted.outcome == recorded { "the same" } else { "DIFFERENT" }
+fn as_corrected(item: Item, kept: Register, council: Rules) -> Text {
+  roll_call = kept.corrected.get(item.question.number) else return ""
+  counted = report.tally_of(roll_call, item.question, council)
+  comparison = if item.changed_outcome(kept, council) is none { "the same" } else { "DIFFERENT" }
   "  As corrected, the result would be {comparison}: {report.outcome_words(counted.outcome)}\n"
     + groups(roll_call, council, "    ")
     + report.quorum_and_majority(counted, "    ")
+}
+
+fn corrected_amendments(direct: [Item], kept: Register, council: Rules) -> Text {
+  var text = ""
+  for amendment in direct {
+    outcome = amendment.changed_outcome(kept, council) else continue
+    text.add("  As corrected, the result of amendment {amendment.question.number} ")
+    text.add("would be DIFFERENT: {report.outcome_words(outcome)}\n")
+  }
+
+  text
+}
+
+// Returns the outcome as corrected, if it isn't the one that was recorded.
+fn Item.changed_outcome(self, kept: Register, council: Rules) -> Outcome? {
+  corrected = report.tally_of(try kept.corrected.get(@question.number), @question, council).outcome
+  recorded = report.tally_of((try @decision).roll_call, @question, council).outcome
+  if corrected == recorded { none } else { corrected }
 }
 
 fn groups(roll_call: [Position], council: Rules, indent: Str) -> Text {
