@@ -37,6 +37,17 @@ pub spec fn has_press(records: [Record]) -> Bool {
   }
 }
 
+// Says that, since voting opened, a button was pressed at this seat while no member was in it.
+pub spec fn has_unidentified_press(records: [Record], members: [Member], seat: Seat) -> Bool {
+  last = records.last() else return false
+  earlier = records[..records.size - 1]
+  match last.event {
+    :opened(_) => false
+    :pressed(place, _) if place == seat and occupant(earlier, members, seat) is none => true
+    else => has_unidentified_press(earlier, members, seat)
+  }
+}
+
 pub spec fn is_seated(records: [Record], members: [Member], member: MemberIndex) -> Bool {
   any seat: Seat { occupant(records, members, seat) == member }
 }

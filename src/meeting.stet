@@ -50,11 +50,12 @@ pub BadRecord is Shown {
 
 // Says that a vote's roll call, if it has one, is what the records show when voting closed.
 spec fn Vote.is_faithful(self, records: [Record], members: [Member]) -> Bool {
-  :closed(roll_call, departed, _) = @ending else return true
+  :closed(roll_call, departed, unidentified) = @ending else return true
   @at < records.size
     and records[@at].event == :closed(@question)
     and is_roll_call(roll_call, @question, records[..@at], members)
     and are_departed(departed, roll_call, records[..@at], members)
+    and are_unidentified(unidentified, records[..@at], members)
     and @is_empty == not history.has_press(records[..@at])
 }
 
@@ -83,6 +84,12 @@ spec fn are_departed(
     departed.has(member)
       == (position.button is not none and not history.is_seated(before, members, member))
   }
+}
+
+spec fn are_unidentified(seats: [Seat], before: [Record], members: [Member]) -> Bool {
+  (every seat: Seat {
+    seats.has(seat) == history.has_unidentified_press(before, members, seat)
+  }) and every at in 1..seats.size { seats[at - 1] < seats[at] }
 }
 
 // Says that each close of voting has one roll call, and that the votes are in the records' order.
@@ -120,6 +127,10 @@ pub fn reconstruct(records: [Record], council: Rules) -> Meeting {
     invariant history.is_valid(records[..at], council)
     invariant open == history.open_question(records[..at])
     invariant is_empty == not history.has_press(records[..at])
+    invariant every seat: Seat {
+      unidentified.has(seat) == history.has_unidentified_press(records[..at], council.members, seat)
+    }
+
     invariant room.follows(records[..at], council.members)
     invariant business.follows(records[..at], council.members)
     invariant are_complete(votes, records[..at]) and every vote in votes { vote.at < at }
@@ -151,7 +162,9 @@ pub fn reconstruct(records: [Record], council: Rules) -> Meeting {
         prove is_roll_call(roll_call, question, records[..at], council.members)
         departed = room.departed(roll_call)
         prove are_departed(departed, roll_call, records[..at], council.members)
-        ending = Ending.closed(roll_call, departed, unidentified.keys().sorted())
+        seats = unidentified.keys().sorted()
+        prove are_unidentified(seats, records[..at], council.members)
+        ending = Ending.closed(roll_call, departed, seats)
         votes.push(Vote { question, at, time: record.time, ending, is_empty })
         open = none
       }

@@ -140,6 +140,12 @@ spec fn gives_result(block: Str, question: Question, held: Meeting, council: Rul
     and block.contains("  Result: " + report.result_of(question, held, council))
 }
 
+spec fn shows_presses(block: Str, seats: [Seat]) -> Bool {
+  every seat in seats {
+    block.contains("  Not counted: a press from seat {seat}, with no identified member\n")
+  }
+}
+
 // Returns the questions in the order in which their deciding votes closed. The sort is stable, so
 // those with no such vote end the list in the order that they were moved.
 fn items(held: Meeting) -> List<Item> {
@@ -220,6 +226,7 @@ fn question_block(
 ) -> Text {
   proved require item.is_faithful(held.votes)
   claim gives_result(result, item.question, held, council)
+  claim if item.decision is some(decision) { shows_presses(result, decision.unidentified) }
 
   question = item.question
   var text = as_recorded(item, amendment_lines(item, amendments, council), held, council)
@@ -233,6 +240,7 @@ fn question_block(
 fn as_recorded(item: Item, amendments: Str, held: Meeting, council: Rules) -> Text {
   proved require item.is_faithful(held.votes)
   claim gives_result(result, item.question, held, council)
+  claim if item.decision is some(decision) { shows_presses(result, decision.unidentified) }
 
   question = item.question
   heading = report.question_heading(question, council) + amendments
@@ -253,6 +261,8 @@ fn as_recorded(item: Item, amendments: Str, held: Meeting, council: Rules) -> Te
 }
 
 fn lost_presses(seats: [Seat]) -> Text {
+  claim shows_presses(result, seats)
+
   var text = ""
   for seat in seats {
     text.add("  Not counted: a press from seat {seat}, with no identified member\n")
