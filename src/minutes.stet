@@ -25,8 +25,10 @@ data Item { question: Question, votes: List<Vote>, decision: Decision? }
 type LinesByQuestion = Map<QuestionNumber, Text>
 type ItemsByQuestion = Map<QuestionNumber?, List<Item>>
 
-// Says that an item has the roll call of the vote that decides its question, if any does.
+// Says that an item has its question's votes, and the roll call of the one that decides it, if any
+// does.
 spec fn Item.is_faithful(self, votes: [Vote]) -> Bool {
+  if @votes != votes.filter(vote => vote.question == @question.number) { return false }
   vote = meeting.deciding_vote(votes, @question.number) else return @decision is none
   @decision is some(decision)
     and vote.ending == :closed(decision.roll_call, decision.departed, decision.unidentified)
@@ -395,4 +397,110 @@ fn group(label: Str, members: [MemberIndex], council: Rules) -> Text {
 
   names = members.map(member => council.members[member].name)
   "{label} ({members.size}): {names.join("; ")}\n"
+}
+
+// ## The proof of which amendments are listed
+
+// Says that the report would give an amendment as CARRIED if it had only the votes before the one
+// that decides `amended`, or all of them if none does.
+spec fn had_carried(amendment: Question, amended: Question, held: Meeting, council: Rules) -> Bool {
+  deciding = meeting.deciding_vote(held.votes, amended.number)
+  votes = held.votes.filter(vote => if deciding is some(last) { vote.at < last.at } else { true })
+  report.result_of(amendment, Meeting { ..held, votes }, council) == "CARRIED"
+}
+
+// No amendment that stood as carried is left out, and no other is listed.
+pub proof fn the_amendments_that_stood_are_listed(item: Item, held: Meeting, council: Rules) {
+  require item.is_faithful(held.votes)
+
+  claim if items(held) returns ordered
+      and amendments_by_question(ordered) returns amendments
+      and amended_by(item, amendments, council) returns listed {
+    listed == ordered.filter(
+      each => each.question.amends == item.question.number
+        and had_carried(each.question, item.question, held, council)
+    )
+  }
+
+  spec ordered = items(held)
+  spec number = item.question.number
+  grouped_by_what_they_amend(ordered, number)
+  prove every each in ordered {
+    each.stood_as_carried(item.decision?.at, council)
+      == had_carried(each.question, item.question, held, council)
+  } by {
+    judged_by_earlier_votes(each, item, held, council)
+  }
+
+  filter_twice(
+    ordered,
+    each => each.question.amends == number,
+    each => each.stood_as_carried(item.decision?.at, council),
+  )
+  filter_same(
+    ordered,
+    each => each.question.amends == number and each.stood_as_carried(item.decision?.at, council),
+    each => each.question.amends == number
+      and had_carried(each.question, item.question, held, council),
+  )
+}
+
+proof fn grouped_by_what_they_amend(ordered: [Item], number: QuestionNumber) {
+  claim identical(
+    amendments_by_question(ordered).get(number) else [],
+    ordered.filter(each => each.question.amends == number),
+  )
+
+  spec all = ordered.filter(item => item.question.amends is not none)
+  filter_twice(
+    ordered,
+    each => each.question.amends is not none,
+    each => each.question.amends == number,
+  )
+  filter_same(
+    ordered,
+    each => each.question.amends is not none and each.question.amends == number,
+    each => each.question.amends == number,
+  )
+  prove identical(
+    all.filter(each => each.question.amends == number),
+    ordered.filter(each => each.question.amends == number),
+  )
+  prove identical(
+    amendments_by_question(ordered).get(number) else [],
+    all.filter(each => each.question.amends == number),
+  )
+}
+
+proof fn judged_by_earlier_votes(amendment: Item, item: Item, held: Meeting, council: Rules) {
+  require amendment.is_faithful(held.votes) and item.is_faithful(held.votes)
+
+  claim amendment.stood_as_carried(item.decision?.at, council)
+    == had_carried(amendment.question, item.question, held, council)
+
+  spec number = amendment.question.number
+  spec close = item.decision?.at
+  spec all = held.votes.filter(vote => if close is some(at) { vote.at < at } else { true })
+  spec own = amendment.votes.filter(vote => if close is some(at) { vote.at < at } else { true })
+  filter_twice(
+    held.votes,
+    vote => vote.question == number,
+    vote => if close is some(at) { vote.at < at } else { true },
+  )
+  filter_twice(
+    held.votes,
+    vote => if close is some(at) { vote.at < at } else { true },
+    vote => vote.question == number,
+  )
+  prove own == all.filter(vote => vote.question == number)
+  prove meeting.deciding_vote(own, number) == meeting.deciding_vote(all, number)
+}
+
+proof fn filter_twice<T: Exact>(all: [T], first: fn(T) -> Bool, second: fn(T) -> Bool) {
+  claim identical(
+    all.filter(first).filter(second),
+    all.filter(each => first(each) and second(each)),
+  )
+
+  if all.size > 0 { filter_twice(all[..all.size - 1], first, second) }
 }
