@@ -1,7 +1,8 @@
 #!/usr/bin/env python3
-"""Runs each command on a meeting that uses every question number.
+"""Runs each command on a meeting that uses every question number, and then the minutes on one that
+uses every seat number.
 
-The file is written from FORMAT.md alone, and shares no code with the program.
+The files are written from FORMAT.md alone, and share no code with the program.
 """
 import json
 import os
@@ -11,6 +12,8 @@ import zlib
 
 QUESTIONS = 65536
 MEMBERS = 15
+SEATS = 65536
+AMENDMENTS = 4096
 
 
 def meeting():
@@ -29,18 +32,46 @@ def meeting():
     yield 10, b""
 
 
+def troubled_meeting():
+    """Every seat presses on question 0, and all its amendments are taken again after it.
+
+    Every number that's left over has a conflict, and no question.
+    """
+    def vote(question, seats):
+        yield 7, struct.pack(">H", question)
+        for seat in reversed(range(seats)):
+            yield 3, struct.pack(">HB", seat, 1)
+        yield 8, struct.pack(">H", question)
+
+    for member in range(MEMBERS):
+        yield 1, struct.pack(">HI", member, 100 + member)
+    for question in range(AMENDMENTS + 1, QUESTIONS):
+        yield 6, struct.pack(">IH", 100, question)
+    yield 4, b"\0\0\x08ordinaryA motion"
+    for question in range(1, AMENDMENTS + 1):
+        yield 5, struct.pack(">HH", question, 0) + b"\x08ordinaryAn amendment"
+        yield from vote(question, MEMBERS)
+    yield from vote(0, SEATS)
+    for question in range(1, AMENDMENTS + 1):
+        yield from vote(question, MEMBERS)
+    yield 10, b""
+
+
+def write(name, records):
+    with open(name, "wb") as file:
+        file.write(b"CVF1")
+        checksum = 0
+        for code, body in records:
+            record = struct.pack(">HBI", len(body), code, 0xFFFFFFFF) + body
+            checksum = zlib.crc32(record, checksum)
+            file.write(record + struct.pack(">I", checksum))
+
+
 def run(*arguments):
     return subprocess.check_output([os.environ["PROGRAM"], *arguments], text=True)
 
 
-with open("meeting.cvf", "wb") as file:
-    file.write(b"CVF1")
-    checksum = 0
-    for code, body in meeting():
-        record = struct.pack(">HBI", len(body), code, 0xFFFFFFFF) + body
-        checksum = zlib.crc32(record, checksum)
-        file.write(record + struct.pack(">I", checksum))
-
+write("meeting.cvf", meeting())
 with open("rules.json", "w") as file:
     json.dump({
         "council": "Large",
@@ -68,3 +99,14 @@ assert minutes.count("As corrected, the result would be DIFFERENT: LOST\n") == 1
 blocks = minutes.removesuffix("\n").split("\n\n")[2:]
 for question in [0, QUESTIONS - 1]:
     assert run("minutes", *inputs, "--question", str(question)) == blocks[question] + "\n"
+
+write("troubled.cvf", troubled_meeting())
+inputs = ["troubled.cvf", "--rules", "rules.json"]
+_, _, unapplied, block, *_ = run("minutes", *inputs).split("\n\n")
+assert unapplied.count("Not applied: ") == QUESTIONS - AMENDMENTS - 1
+assert block.count("Amended by ") == block.count("taken again later: CARRIED") == AMENDMENTS
+assert block.endswith("".join(
+    f"\n  Not counted: a press from seat {seat}, with no identified member"
+    for seat in range(MEMBERS, SEATS)
+))
+assert run("minutes", *inputs, "--question", "0").split("\n\n")[0] == block
