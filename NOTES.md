@@ -1,9 +1,10 @@
 # Notes
 
 ## Open questions about the spec
-- Should `minutes --question` keep the INCOMPLETE warning when a damaged file is salvaged? It's meant to
-  print just the block, but a letter could then give a vote as final that was taken again after the
-  damage. So the warning stays, by rule 7.
+- Should "was itself amended" go by how the amendment stood when the motion was decided? It follows the
+  amendment's own block, as the owner asked, and so its final vote. Say that 3 amends 2, 2 amends 1, and
+  all carry. If 3 is then taken again and lost, and 2 is taken again, the motion's minute says that 2 was
+  taken again later, but not that 3 had amended it when the motion carried.
 
 ## Rules that must always hold
 1. Each member counts at most once on a question, by the last button that they pressed before voting

@@ -1490,3 +1490,19 @@ test "a question with no completed vote also names its corrected amendments" wit
       """)
   })
 }
+
+test "what an amendment was itself amended by follows its own block, and so its final vote"
+    with scenarios {
+  adopted = five_seated
+    + [depot, five_years, amendment(3, 2)]
+    + divided(3, 3)
+    + divided(2, 3)
+    + divided(1, 3)
+  with_five(adopted + divided(3, 0) + divided(2, 3), () => {
+    expect not run_command("{plain_minutes} --question 2").stdout.contains("Amended by")
+    expect run_command("{plain_minutes} --question 1").stdout.lines()[2..4] == [
+      "  Amended by question 2: Limit it to five years",
+      "    Question 2 was taken again later: CARRIED",
+    ]
+  })
+}
