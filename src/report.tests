@@ -128,10 +128,13 @@ fn round_for(question: Index, ballot: Ballot) -> Round {
   }
 }
 
+// The model looks through all the votes for each line, so a long list would be slow.
+type Retakes = List<(Index, Ballot)> where it.size <= 24
+
 test "amendments match the model, however they nest, are taken again and are corrected" (
   drawn: Setup,
   opening: [Ballot; 4],
-  later: List<(Index, Ballot)>,
+  later: Retakes,
   requests: Requests,
 ) {
   // Each question but the first amends an earlier one. They're first put from the last one back.
