@@ -11,6 +11,25 @@ const example_meeting: [u8] = embed "../examples/meeting.cvf"
 const example_records: [u8] = embed "../examples/records.txt"
 const example_report: [u8] = embed "../examples/report.txt"
 
+// Only the first record is whole.
+const torn_in_second_record: [u8] = example_meeting[..30]
+
+const adjournment_size = 11  // A record with no body
+
+// The example ends with the close of the second vote on question 1, and then the adjournment. This
+// lacks the last byte of that close, so the first vote, which was lost, still stands.
+const torn_in_last_close: [u8] = example_meeting[..example_meeting.size - adjournment_size - 1]
+const last_close_damage = "record 37, at byte 608: the file ends inside this record"
+
+type Offset = Int where 4 <= it < example_meeting.size  // The first four bytes aren't in a record.
+
+// Returns the example, cut off before one of its bytes or else with a bit of that byte flipped.
+fn damaged_example(at: Offset, is_cut: Bool) -> List<u8> {
+  var file = copy example_meeting
+  if is_cut { file.truncate(at) } else { file[at] ^= 1 }
+  file
+}
+
 fn with_tool(scene: fn()) {
   scenarios.run(
     main,
@@ -34,7 +53,7 @@ test "records lists the example" with scenarios {
 
 test "records lists a damaged file as far as the damage" with scenarios {
   with_tool(() => {
-    write_file("torn", example_meeting[..30])
+    write_file("torn", torn_in_second_record)
     expect run_command("records torn") == CommandResult {
       ..failed(1, "torn: record 2, at byte 21: the file ends inside this record"),
       stdout: "    1  19:00:00  seat 1: card 101 inserted\n",
@@ -60,15 +79,13 @@ test "a title can't add lines or escapes to the output" with scenarios {
 }
 
 test "report prints the example's roll calls" with scenarios {
-  with_tool(() => {
-    expect run_command("report meeting --rules rules") == printed(example_report)
-  })
+  with_tool(() => { expect run_command(plain_report) == printed(example_report) })
 }
 
 test "report says why a question wasn't decided" with scenarios {
   with_tool(() => {
     write_file("meeting", console_file([motion(1), open(1), abandon(1), open(1), :adjourned]))
-    expect run_command("report meeting --rules rules") == printed("""
+    expect run_command(plain_report) == printed("""
       Eastmere Town Council, meeting of 2027-01-05
 
       Question 1: A motion
@@ -92,7 +109,7 @@ test "report says why a question wasn't decided" with scenarios {
       close(1),
       :adjourned,
     ]))
-    expect run_command("report meeting --rules rules").stdout.ends_with("""
+    expect run_command(plain_report).stdout.ends_with("""
           Count: 1 yes, 0 no, 0 abstain, 6 absent
           Quorum: 1 of 7, with 4 needed
           Majority: 1 of 1, with 1 needed
@@ -107,7 +124,7 @@ test "report says why a question wasn't decided" with scenarios {
 
 test "report prints nothing for a damaged meeting, an impossible one or bad rules" with scenarios {
   with_tool(() => {
-    write_file("torn", example_meeting[..30])
+    write_file("torn", torn_in_second_record)
     write_file("odd", console_file([close(1), :adjourned]))
     write_file("twice", example_rules.replace("102", "101"))
     expect run_command("report torn --rules rules") == failed(
@@ -135,7 +152,7 @@ test "report notes what it couldn't count, and a conflict that came too late" wi
       declare(101, 1),
       :adjourned,
     ]))
-    expect run_command("report meeting --rules rules").stdout.ends_with("""
+    expect run_command(plain_report).stdout.ends_with("""
           Ada Okafor declared a conflict only after this vote closed
           Carmen Ruiz declared a conflict only after this vote closed
 
@@ -157,8 +174,7 @@ test "report notes what it couldn't count, and a conflict that came too late" wi
 
 test "a salvaged report says that it's incomplete" with scenarios {
   with_tool(() => {
-    // The power fails as the second vote on question 1 closes, which leaves the first one standing.
-    write_file("torn", example_meeting[..example_meeting.size - 12])
+    write_file("torn", torn_in_last_close)
     salvaged = run_command("report torn --rules rules --salvage")
     expect salvaged.exit_code == 4
     expect salvaged.stderr.starts_with("rollcall: torn: the report stops at record 37,")
@@ -167,10 +183,11 @@ test "a salvaged report says that it's incomplete" with scenarios {
 
     write_file("torn", "CVF1")
     expect run_command("report torn --rules rules --salvage").exit_code == 4
-    expect run_command("report meeting --rules rules --salvage") == printed(example_report)
+    expect run_command("{plain_report} --salvage") == printed(example_report)
   })
 }
 
+const plain_report = "report meeting --rules rules"
 const corrected_report = "report meeting --rules rules --corrections log"
 
 fn correct(member: Str, to: Str, clerk: Str = "Jo", file: Str = "log", question: Int = 1) -> Text {
@@ -290,13 +307,12 @@ test "a damaged file is only corrected with --salvage, and its report stays inco
     with scenarios {
   with_tool(() => {
     // The second vote on question 1 is lost, so the correction is to the first.
-    write_file("meeting", example_meeting[..example_meeting.size - 12])
-    damage = "record 37, at byte 608: the file ends inside this record"
+    write_file("meeting", torn_in_last_close)
     expect run_command(correct("Dev Patel", "yes"))
-      == failed(1, "meeting: {damage} (--salvage reads what comes before it)")
+      == failed(1, "meeting: {last_close_damage} (--salvage reads what comes before it)")
     expect read_file_bytes("log") is none
     expect run_command(correct("Dev Patel", "yes") + " --salvage")
-      == warned(damage, printed("Correction 1 is recorded.\n"))
+      == warned(last_close_damage, printed("Correction 1 is recorded.\n"))
     expect run_command(corrected_report).exit_code == 1
 
     salvaged = run_command("{corrected_report} --salvage")
@@ -314,8 +330,8 @@ test "a damaged file is only corrected with --salvage, and its report stays inco
 
 test "a vote that closed after the damage can't be corrected" with scenarios {
   with_tool(() => {
-    var scratched = copy example_meeting
-    scratched[420] ^= 1  // This is during the first vote on question 1, after question 2's.
+    // This byte is in the first vote on question 1, after question 2's.
+    scratched = damaged_example(420, is_cut: false)
     write_file("meeting", scratched)
     damage = "record 23, at byte 411: the checksum is wrong"
     expect run_command(correct("Dev Patel", "yes") + " --salvage")
@@ -326,27 +342,23 @@ test "a vote that closed after the damage can't be corrected" with scenarios {
   })
 }
 
-type Offset = Int where 4 <= it < example_meeting.size  // The first four bytes aren't in a record.
-
 test "whatever a command makes of a damaged file, it says where the damage is" (
   at: Offset,
   is_cut: Bool,
   is_about_amendment: Bool,
   position: Position,
 ) with scenarios {
-  var file = copy example_meeting
-  if is_cut { file.truncate(at) } else { file[at] ^= 1 }
+  file = damaged_example(at, is_cut)
   damage = console.decode(file).damage else panic("the file was damaged")
-  report = "report meeting --rules rules"
   correction = correct("Dev Patel", position.name, question: if is_about_amendment { 2 } else { 1 })
   with_tool(() => {
     write_file("meeting", file)
-    for command in ["records meeting", report, correction] {
+    for command in ["records meeting", plain_report, correction] {
       expect run_command(command).stderr.contains("{damage}")
     }
 
     // The second correction is a repeat.
-    for command in [report, correction, correction] {
+    for command in [plain_report, correction, correction] {
       expect run_command("{command} --salvage").stderr.contains("{damage}")
     }
   })
@@ -387,36 +399,60 @@ test "whatever fails, a correction is saved whole or not at all" with scenarios 
 
 // ## A council of three
 
-const three_members = """
-  \{"council": "Eastmere",
-   "members": [\{"name": "Ada Okafor", "cards": [1]}, \{"name": "Ben Hartley", "cards": [2]},
-               \{"name": "Dev Patel", "cards": [3]}],
-   "quorum": \{"needs": "more than 1/2", "counts_recused": false},
-   "majorities": \{"ordinary": \{"needs": "more than 1/2", "of": "votes_cast"}}}
+// Returns the rules of a council whose members hold the cards 1, 2, 3 and so on.
+fn rules_for(names: [Str]) -> Text {
+  members = List.filled_by(names.size, at => "\{\"name\": \"{names[at]}\", \"cards\": [{at + 1}]}")
   """
+    \{"council": "Eastmere",
+     "members": [{members.join(", ")}],
+     "quorum": \{"needs": "more than 1/2", "counts_recused": false},
+     "majorities": \{"ordinary": \{"needs": "more than 1/2", "of": "votes_cast"}}}
+    """
+}
 
 const bridge = motion(1, "Repair the bridge")
 
 const unanimous: List<Event> = [sit(1, 1), sit(2, 2), sit(3, 3), bridge]
   + [open(1), press(1, :yes), press(2, :yes), press(3, :yes), close(1)]
 
-fn with_three(events: [Event], scene: fn()) {
+// The meeting is adjourned after these events.
+fn with_council(names: [Str], events: [Event], scene: fn()) {
   with_tool(() => {
-    write_file("rules", three_members)
+    write_file("rules", rules_for(names))
     write_file("meeting", console_file(events + [:adjourned]))
     scene()
   })
 }
 
+fn with_three(events: [Event], scene: fn()) {
+  with_council(["Ada Okafor", "Ben Hartley", "Dev Patel"], events, scene)
+}
+
+fn with_five(events: [Event], scene: fn()) {
+  with_council(
+    ["Ada Okafor", "Ben Hartley", "Carmen Ruiz", "Dev Patel", "Lin, Grace"],
+    events,
+    scene,
+  )
+}
+
 // Returns a correction as it's saved, without its line ending.
-fn saved_line(member: Str, to: Str, reason: Str = "Wrong button", question: Int = 1) -> Text {
+fn saved_line(
+  member: Str,
+  to: Str,
+  reason: Str = "Wrong button",
+  question: Int = 1,
+  clerk: Str = "Jo Marsh",
+) -> Text {
   digest = codec.hex(sha256.sha256(read_file_bytes("meeting") else panic("there's a meeting")))
   `{"meeting_sha256":"`
     + digest
-    + `","recorded_at":"2027-01-06T09:00:00Z","clerk":"Jo Marsh",`
-    + "\"reason\":\"{reason}\",\"question\":{question},"
+    + `","recorded_at":"2027-01-06T09:00:00Z",`
+    + "\"clerk\":\"{clerk}\",\"reason\":\"{reason}\",\"question\":{question},"
     + "\"member\":\"{member}\",\"position\":\"{to}\"}"
 }
+
+fn save_corrections(lines: [Text]) { write_file("log", lines.join("\n") + "\n") }
 
 const bridge_heading = """
   Eastmere, meeting of 2027-01-05
@@ -445,7 +481,7 @@ const none_voting = """
 
 test "a vote that's opened and closed by mistake doesn't overturn a decision" with scenarios {
   with_three(unanimous + [open(1), close(1)], () => {
-    expect run_command("report meeting --rules rules") == printed("""
+    expect run_command(plain_report) == printed("""
       {bridge_heading}
 
         Vote 1, closed at 19:01:20
@@ -465,7 +501,7 @@ test "a vote that's opened and closed by mistake doesn't overturn a decision" wi
 test "a retake decides if it has any press, or if no vote had one" with scenarios {
   hall = [motion(2, "Paint the hall"), open(2), close(2), open(2), close(2)]
   with_three(unanimous + [open(1), press(9, :yes), close(1)] + hall, () => {
-    expect run_command("report meeting --rules rules") == printed("""
+    expect run_command(plain_report) == printed("""
       {bridge_heading}
 
         Vote 1, closed at 19:01:20, REPLACED by a later vote
@@ -501,8 +537,10 @@ test "saved corrections apply to the deciding vote, even if they now change noth
   slip = [open(1), close(1)]
   retake = [open(1), press(1, :no), press(2, :no), press(3, :yes), close(1)]
   with_three(unanimous + slip + retake + [open(1), press(1, :yes), abandon(1)] + slip, () => {
-    first = saved_line("Dev Patel", "yes", "Lost in the last vote")
-    write_file("log", "{first}\n{saved_line("Ben Hartley", "yes")}\n")
+    save_corrections([
+      saved_line("Dev Patel", "yes", "Lost in the last vote"),
+      saved_line("Ben Hartley", "yes"),
+    ])
     expect run_command(corrected_report) == printed("""
       {bridge_heading}
 
@@ -549,19 +587,13 @@ test "saved corrections apply to the deciding vote, even if they now change noth
 }
 
 test "a member can't be listed again with other spaces in their name" with scenarios {
-  with_three(unanimous, () => {
-    write_file(
-      "rules",
-      three_members.replace("Dev Patel", `Dev\u00a0Patel`).replace("Ben Hartley", "Dev Patel"),
-    )
-    expect run_command("report meeting --rules rules")
-      == failed(1, "rules: two members are named Dev\u{a0}Patel")
+  with_council(["Ada Okafor", "Dev Patel", `Dev\u00a0Patel`], unanimous, () => {
+    expect run_command(plain_report) == failed(1, "rules: two members are named Dev\u{a0}Patel")
   })
 }
 
 test "a name that was pasted from a web page can be typed with an ordinary space" with scenarios {
-  with_three(unanimous, () => {
-    write_file("rules", three_members.replace("Dev Patel", "Dev\u{a0}Patel"))
+  with_council(["Ada Okafor", "Ben Hartley", "Dev\u{a0}Patel"], unanimous, () => {
     expect run_command(correct("Dev Patel", "no")) == printed("Correction 1 is recorded.\n")
     report = run_command(corrected_report).stdout
     expect report.contains("\n    Dev\u{a0}Patel    yes\n")
@@ -608,7 +640,7 @@ test "blank lines in a file of corrections are passed over, and kept" with scena
 test "report says who is counted, but had left" with scenarios {
   in_turn = [sit(1, 3), press(1, :abstain), sit(1, 2), press(1, :yes), sit(1, 1), press(1, :yes)]
   with_three([bridge, open(1)] + in_turn + [leave(1), sit(2, 2), close(1)], () => {
-    expect run_command("report meeting --rules rules") == printed("""
+    expect run_command(plain_report) == printed("""
       {bridge_heading}
 
         Vote 1, closed at 19:01:40
@@ -647,15 +679,6 @@ test "who had left follows the late conflicts, and no correction changes it" wit
 
 // ## The minutes
 
-fn with_five(events: [Event], scene: fn()) {
-  others = `"Carmen Ruiz", "cards": [3]}, {"name": "Dev Patel", "cards": [4]}, `
-    + `{"name": "Lin, Grace", "cards": [5]`
-  with_three(events, () => {
-    write_file("rules", three_members.replace(`"Dev Patel", "cards": [3]`, others))
-    scene()
-  })
-}
-
 const plain_minutes = "minutes meeting --rules rules"
 const corrected_minutes = "minutes meeting --rules rules --corrections log"
 
@@ -682,7 +705,7 @@ test "nobody attends by a card that isn't a member's" with scenarios {
 
 test "minutes refuses what report does, in the same words" with scenarios {
   with_tool(() => {
-    write_file("torn", example_meeting[..30])
+    write_file("torn", torn_in_second_record)
     write_file("odd", console_file([close(1), :adjourned]))
     write_file("twice", example_rules.replace("102", "101"))
     write_file("broken", "not a correction")
@@ -708,14 +731,13 @@ test "minutes from a damaged file are refused, or begin with the report's warnin
   at: Offset,
   is_cut: Bool,
 ) with scenarios {
-  var file = copy example_meeting
-  if is_cut { file.truncate(at) } else { file[at] ^= 1 }
+  file = damaged_example(at, is_cut)
   with_tool(() => {
     write_file("meeting", file)
-    expect run_command(plain_minutes) == run_command("report meeting --rules rules")
+    expect run_command(plain_minutes) == run_command(plain_report)
 
     salvaged = run_command("{plain_minutes} --salvage")
-    report = run_command("report meeting --rules rules --salvage")
+    report = run_command("{plain_report} --salvage")
     expect salvaged.exit_code == 4 and salvaged.stderr == report.stderr
     expect salvaged.stdout.lines()[2].starts_with("INCOMPLETE")
     expect salvaged.stdout.lines()[..5] == report.stdout.lines()[..5]
@@ -988,12 +1010,11 @@ test "each correction goes under its question, with the roll call that it would 
     + [leave(5)]
     + vote(1, [:yes, :yes, :yes, :no])
   with_five(events, () => {
-    saved = [
+    save_corrections([
       saved_line("Lin, Grace", "abstain", "Her card slipped out"),
       saved_line("Carmen Ruiz", "no", question: 2),
-      saved_line("Lin, Grace", "no", "Checked the tape").replace("Jo Marsh", "Sam Reed"),
-    ]
-    write_file("log", saved.join("\n") + "\n")
+      saved_line("Lin, Grace", "no", "Checked the tape", clerk: "Sam Reed"),
+    ])
     expect run_command(corrected_minutes) == printed("""
       Eastmere, meeting of 2027-01-05
 
@@ -1054,12 +1075,11 @@ fn with_four_questions(scene: fn()) {
     + vote(12, [:no, :no, :yes, :abstain, :no])
     + [motion(0, "Buy a van"), open(0), press(1, :yes), press(2, :yes), abandon(0)]
   with_five(events, () => {
-    saved = [
+    save_corrections([
       saved_line("Lin, Grace", "abstain", "Her card slipped out"),
       saved_line("Dev Patel", "abstain", question: 2),
-      saved_line("Lin, Grace", "no", "Checked the tape").replace("Jo Marsh", "Sam Reed"),
-    ]
-    write_file("log", saved.join("\n") + "\n")
+      saved_line("Lin, Grace", "no", "Checked the tape", clerk: "Sam Reed"),
+    ])
     scene()
   })
 }
@@ -1169,7 +1189,7 @@ test "minutes takes one --question, and report takes none" with scenarios {
   with_four_questions(() => {
     expect run_command("{plain_minutes} --question 1 --question 2") == given_twice("--question")
     expect run_command("{plain_minutes} --question 1 --question 1") == given_twice("--question")
-    for command in ["report meeting --rules rules", "records meeting"] {
+    for command in [plain_report, "records meeting"] {
       expect run_command("{command} --question 1")
         == failed(2, "unknown option --question (see --help)")
     }
@@ -1197,16 +1217,15 @@ test "a salvaged minute keeps the warning, since its vote may have been taken ag
     with scenarios {
   with_tool(() => {
     // The second vote on question 1, which carried, is lost.
-    write_file("meeting", example_meeting[..example_meeting.size - 12])
-    damage = "record 37, at byte 608: the file ends inside this record"
+    write_file("meeting", torn_in_last_close)
     expect run_command("{plain_minutes} --question 1")
-      == failed(1, "meeting: {damage} (--salvage reads what comes before it)")
+      == failed(1, "meeting: {last_close_damage} (--salvage reads what comes before it)")
 
     salvaged = run_command("{plain_minutes} --question 1 --salvage")
     expect salvaged.exit_code == 4
-    expect salvaged.stderr == "rollcall: meeting: the report stops at {damage}\n"
+    expect salvaged.stderr == "rollcall: meeting: the report stops at {last_close_damage}\n"
     expect salvaged.stdout.starts_with("""
-      INCOMPLETE: this report stops at {damage}.
+      INCOMPLETE: this report stops at {last_close_damage}.
       Later business is missing, and any vote below may have been taken again.
 
       Question 1: Lease the old depot to Hartley Boats
@@ -1220,8 +1239,7 @@ test "from any damaged file, a minute is the salvaged minutes' warning and block
   is_cut: Bool,
   is_about_amendment: Bool,
 ) with scenarios {
-  var file = copy example_meeting
-  if is_cut { file.truncate(at) } else { file[at] ^= 1 }
+  file = damaged_example(at, is_cut)
   damage = console.decode(file).damage else panic("the file was damaged")
   number = if is_about_amendment { 2 } else { 1 }
   with_tool(() => {
@@ -1283,7 +1301,7 @@ const mistaken_conflicts: List<Event> = three_seated
 
 test "the report and the full minutes show each conflict that had no effect" with scenarios {
   with_five(mistaken_conflicts, () => {
-    expect run_command("report meeting --rules rules").stdout.ends_with("""
+    expect run_command(plain_report).stdout.ends_with("""
       Notes
         19:01:00  Not applied: a conflict on question 11 for Ben Hartley, as these records have no such question (record 7)
         19:01:10  Not applied: a conflict on question 1 for card 22, which belongs to no member (record 8)
@@ -1331,7 +1349,7 @@ test "a conflict isn't applied if its question was only moved after the damage" 
     write_file("meeting", console_file(mistaken_conflicts[..16]))
     note = "19:01:20  Not applied: a conflict on question 5 for Carmen Ruiz, "
       + "as these records have no such question (record 9)\n"
-    expect run_command("report meeting --rules rules --salvage").stdout.contains("\n  {note}")
+    expect run_command("{plain_report} --salvage").stdout.contains("\n  {note}")
     expect run_command("{plain_minutes} --salvage").stdout.contains("\n{note}")
   })
 }
@@ -1437,12 +1455,11 @@ fn with_corrected_amendments(ending: [Event], scene: fn()) {
     + [amendment(4, 1, "Keep the slipway")]
     + divided(4, 5)
   with_five(events + ending, () => {
-    saved = [
+    save_corrections([
       saved_line("Lin, Grace", "yes", question: 3),
       saved_line("Ada Okafor", "no", question: 2),
       saved_line("Dev Patel", "no", question: 4),
-    ]
-    write_file("log", saved.join("\n") + "\n")
+    ])
     scene()
   })
 }
