@@ -3,22 +3,24 @@ import server/scenarios {
   CommandResult, check_all_or_nothing, check_concurrent, read_file_bytes, run_command, write_file,
 }
 import ./console { Button, Event }
+import ./end_to_end/helpers {
+  all_in_favor, bridge, bridge_heading, correct, corrected_minutes, corrected_report, depot,
+  example_meeting, example_report, failed, five_seated, five_years, given_twice, plain_minutes,
+  plain_report, printed, save_corrections, saved_line, three_seated, torn_in_second_record,
+  unanimous, vote, warned, with_council, with_five, with_three,
+}
 import ./fixtures {
   abandon, amendment, close, console_file, declare, example_rules, leave, motion, open, press, sit,
 }
 
-const example_meeting: [u8] = embed "../examples/meeting.cvf"
 const example_records: [u8] = embed "../examples/records.txt"
-const example_report: [u8] = embed "../examples/report.txt"
-
-// Only the first record is whole.
-const torn_in_second_record: [u8] = example_meeting[..30]
 
 const adjournment_size = 11  // A record with no body
 
 // The example ends with the close of the second vote on question 1, and then the adjournment. This
 // lacks the last byte of that close, so the first vote, which was lost, still stands.
 const torn_in_last_close: [u8] = example_meeting[..example_meeting.size - adjournment_size - 1]
+
 const last_close_damage = "record 37, at byte 608: the file ends inside this record"
 
 type Offset = Int where 4 <= it < example_meeting.size  // The first four bytes aren't in a record.
@@ -30,7 +32,8 @@ fn damaged_example(at: Offset, is_cut: Bool) -> List<u8> {
   file
 }
 
-fn with_tool(scene: fn()) {
+// Runs a scene on a machine that has the example's files, named "meeting" and "rules".
+pub fn with_tool(scene: fn()) {
   scenarios.run(
     main,
     autostart: false,
@@ -38,12 +41,6 @@ fn with_tool(scene: fn()) {
     scene,
   )
 }
-
-fn failed(exit_code: u8, message: Str) -> CommandResult {
-  CommandResult { exit_code, stderr: "rollcall: {message}\n" }
-}
-
-fn printed(output: [u8]) -> CommandResult { CommandResult { stdout: output.utf8_lossy() } }
 
 test "records lists the example" with scenarios {
   with_tool(() => {
@@ -187,14 +184,6 @@ test "a salvaged report says that it's incomplete" with scenarios {
   })
 }
 
-const plain_report = "report meeting --rules rules"
-const corrected_report = "report meeting --rules rules --corrections log"
-
-fn correct(member: Str, to: Str, clerk: Str = "Jo", file: Str = "log", question: Int = 1) -> Text {
-  "correct meeting --rules rules --corrections {file} --question {question} "
-    + "--member '{member}' --to {to} --clerk '{clerk}' --reason 'Wrong button'"
-}
-
 test "corrections follow the roll calls, which stay as they were" with scenarios {
   with_tool(() => {
     expect run_command(correct("Dev Patel", "no")) == printed("Correction 1 is recorded.\n")
@@ -279,8 +268,6 @@ test "a name or a reason is accepted just if some of it can be seen" (
   })
 }
 
-fn given_twice(option: Str) -> CommandResult { failed(2, "{option} was given twice (see --help)") }
-
 test "a second member isn't corrected in place of the first" with scenarios {
   with_tool(() => {
     expect run_command(correct("Dev Patel", "no") + " --member 'Ada Okafor'")
@@ -295,12 +282,6 @@ test "a second file of corrections doesn't hide the first" with scenarios {
     write_file("empty", "")
     expect run_command("{corrected_report} --corrections empty") == given_twice("--corrections")
   })
-}
-
-fn warned(damage: Str, answer: CommandResult) -> CommandResult {
-  warning = "rollcall: meeting: INCOMPLETE: the records stop at {damage}. "
-    + "Later votes are missing, and any vote may have been taken again.\n"
-  CommandResult { ..answer, stderr: warning + answer.stderr }
 }
 
 test "a damaged file is only corrected with --salvage, and its report stays incomplete"
@@ -398,77 +379,6 @@ test "whatever fails, a correction is saved whole or not at all" with scenarios 
 }
 
 // ## A council of three
-
-// Returns the rules of a council whose members hold the cards 1, 2, 3 and so on.
-fn rules_for(names: [Str]) -> Text {
-  members = List.filled_by(names.size, at => "\{\"name\": \"{names[at]}\", \"cards\": [{at + 1}]}")
-  """
-    \{"council": "Eastmere",
-     "members": [{members.join(", ")}],
-     "quorum": \{"needs": "more than 1/2", "counts_recused": false},
-     "majorities": \{"ordinary": \{"needs": "more than 1/2", "of": "votes_cast"}}}
-    """
-}
-
-const bridge = motion(1, "Repair the bridge")
-
-const unanimous: List<Event> = [sit(1, 1), sit(2, 2), sit(3, 3), bridge]
-  + [open(1), press(1, :yes), press(2, :yes), press(3, :yes), close(1)]
-
-// The meeting is adjourned after these events.
-fn with_council(names: [Str], events: [Event], scene: fn()) {
-  with_tool(() => {
-    write_file("rules", rules_for(names))
-    write_file("meeting", console_file(events + [:adjourned]))
-    scene()
-  })
-}
-
-fn with_three(events: [Event], scene: fn()) {
-  with_council(["Ada Okafor", "Ben Hartley", "Dev Patel"], events, scene)
-}
-
-fn with_five(events: [Event], scene: fn()) {
-  with_council(
-    ["Ada Okafor", "Ben Hartley", "Carmen Ruiz", "Dev Patel", "Lin, Grace"],
-    events,
-    scene,
-  )
-}
-
-// Returns a correction as it's saved, without its line ending.
-fn saved_line(
-  member: Str,
-  to: Str,
-  reason: Str = "Wrong button",
-  question: Int = 1,
-  clerk: Str = "Jo Marsh",
-) -> Text {
-  digest = codec.hex(sha256.sha256(read_file_bytes("meeting") else panic("there's a meeting")))
-  `{"meeting_sha256":"`
-    + digest
-    + `","recorded_at":"2027-01-06T09:00:00Z",`
-    + "\"clerk\":\"{clerk}\",\"reason\":\"{reason}\",\"question\":{question},"
-    + "\"member\":\"{member}\",\"position\":\"{to}\"}"
-}
-
-fn save_corrections(lines: [Text]) { write_file("log", lines.join("\n") + "\n") }
-
-const bridge_heading = """
-  Eastmere, meeting of 2027-01-05
-
-  Question 1: Repair the bridge
-    Motion (ordinary), needing more than 1/2 of the votes cast
-  """
-
-const all_in_favor = """
-      Ada Okafor   yes
-      Ben Hartley  yes
-      Dev Patel    yes
-      Count: 3 yes, 0 no, 0 abstain
-      Quorum: 3 of 3, with 2 needed
-      Majority: 3 of 3, with 2 needed
-  """
 
 const none_voting = """
       Ada Okafor   not voting
@@ -679,17 +589,6 @@ test "who had left follows the late conflicts, and no correction changes it" wit
 
 // ## The minutes
 
-const plain_minutes = "minutes meeting --rules rules"
-const corrected_minutes = "minutes meeting --rules rules --corrections log"
-
-const three_seated: List<Event> = [sit(1, 1), sit(2, 2), sit(3, 3)]
-
-// A vote that closes after these buttons are pressed, from seat 1 on.
-fn vote(question: u16, buttons: [Button]) -> List<Event> {
-  presses = List.filled_by(buttons.size, at => press(u16(at + 1), buttons[at]))
-  [open(question)] + presses + [close(question)]
-}
-
 test "nobody attends by a card that isn't a member's" with scenarios {
   with_five([sit(1, 99)], () => {
     expect run_command(plain_minutes) == printed("""
@@ -898,9 +797,6 @@ test "an amendment's title can't add lines or escapes to the minutes" with scena
     expect minutes.contains("\n  Amended by question 2: a\u{fffd}\u{fffd}b\n")
   })
 }
-
-const depot = motion(1, "Lease the depot")
-const five_years = amendment(2, 1, "Limit it to five years")
 
 test "minutes give only the deciding votes, and who joined between them" with scenarios {
   events = three_seated
@@ -1353,8 +1249,6 @@ test "a conflict isn't applied if its question was only moved after the damage" 
     expect run_command("{plain_minutes} --salvage").stdout.contains("\n{note}")
   })
 }
-
-const five_seated = three_seated + [sit(4, 4), sit(5, 5)]
 
 // A vote in which the first members, this many of the five, press yes, and the others no.
 fn divided(question: u16, ayes: Int) -> List<Event> {
