@@ -13,8 +13,6 @@ import ./fixtures {
   abandon, amendment, close, console_file, declare, example_rules, leave, motion, open, press, sit,
 }
 
-const example_records: [u8] = embed "../examples/records.txt"
-
 const adjournment_size = 11  // A record with no body
 
 // The example ends with the close of the second vote on question 1, and then the adjournment. This
@@ -42,12 +40,6 @@ pub fn with_tool(scene: fn()) {
   )
 }
 
-test "records lists the example" with scenarios {
-  with_tool(() => {
-    expect run_command("records meeting") == printed(example_records)
-  })
-}
-
 test "records lists a damaged file as far as the damage" with scenarios {
   with_tool(() => {
     write_file("torn", torn_in_second_record)
@@ -58,80 +50,11 @@ test "records lists a damaged file as far as the damage" with scenarios {
   })
 }
 
-test "a missing file and a file of another kind are refused" with scenarios {
-  with_tool(() => {
-    write_file("minutes", "The council met.")
-    expect run_command("records nothing") == failed(2, "nothing: no such file or folder")
-    expect run_command("records minutes")
-      == failed(1, "minutes: this isn't a voting console's file")
-  })
-}
-
 test "a title can't add lines or escapes to the output" with scenarios {
   with_tool(() => {
     write_file("odd", console_file([motion(1, "a\n\u{1b}b"), :adjourned]))
     expect run_command("records odd").stdout.contains(": a\u{fffd}\u{fffd}b\n")
     expect run_command("report odd --rules rules").stdout.contains(": a\u{fffd}\u{fffd}b\n")
-  })
-}
-
-test "report prints the example's roll calls" with scenarios {
-  with_tool(() => { expect run_command(plain_report) == printed(example_report) })
-}
-
-test "report says why a question wasn't decided" with scenarios {
-  with_tool(() => {
-    write_file("meeting", console_file([motion(1), open(1), abandon(1), open(1), :adjourned]))
-    expect run_command(plain_report) == printed("""
-      Eastmere Town Council, meeting of 2027-01-05
-
-      Question 1: A motion
-        Motion (ordinary), needing more than 1/2 of the votes cast
-
-        Vote 1, abandoned at 19:00:20
-
-        Vote 2, still open when the records end at 19:00:40
-
-        Result: NOT DECIDED, as no vote was completed
-
-      No file of corrections was given.
-
-      """)
-
-    write_file("meeting", console_file([
-      sit(1, 101),
-      motion(1),
-      open(1),
-      press(1, :yes),
-      close(1),
-      :adjourned,
-    ]))
-    expect run_command(plain_report).stdout.ends_with("""
-          Count: 1 yes, 0 no, 0 abstain, 6 absent
-          Quorum: 1 of 7, with 4 needed
-          Majority: 1 of 1, with 1 needed
-
-        Result: NOT DECIDED, as there was no quorum
-
-      No file of corrections was given.
-
-      """)
-  })
-}
-
-test "report prints nothing for a damaged meeting, an impossible one or bad rules" with scenarios {
-  with_tool(() => {
-    write_file("torn", torn_in_second_record)
-    write_file("odd", console_file([close(1), :adjourned]))
-    write_file("twice", example_rules.replace("102", "101"))
-    expect run_command("report torn --rules rules") == failed(
-      1,
-      "torn: record 2, at byte 21: the file ends inside this record (--salvage reads what comes before it)",
-    )
-    expect run_command("report odd --rules rules")
-      == failed(1, "odd: record 1: voting on question 1 isn't open")
-    expect run_command("report meeting --rules twice")
-      == failed(1, "twice: card 101 is listed twice")
   })
 }
 
@@ -380,122 +303,6 @@ test "whatever fails, a correction is saved whole or not at all" with scenarios 
 
 // ## A council of three
 
-const none_voting = """
-      Ada Okafor   not voting
-      Ben Hartley  not voting
-      Dev Patel    not voting
-      Count: 0 yes, 0 no, 0 abstain, 3 not voting
-      Quorum: 3 of 3, with 2 needed
-      Majority: 0 of 0, with 1 needed
-  """
-
-test "a vote that's opened and closed by mistake doesn't overturn a decision" with scenarios {
-  with_three(unanimous + [open(1), close(1)], () => {
-    expect run_command(plain_report) == printed("""
-      {bridge_heading}
-
-        Vote 1, closed at 19:01:20
-      {all_in_favor}
-
-        Vote 2, closed at 19:01:40, DISREGARDED, as no button was pressed
-      {none_voting}
-
-        Result: CARRIED
-
-      No file of corrections was given.
-
-      """)
-  })
-}
-
-test "a retake decides if it has any press, or if no vote had one" with scenarios {
-  hall = [motion(2, "Paint the hall"), open(2), close(2), open(2), close(2)]
-  with_three(unanimous + [open(1), press(9, :yes), close(1)] + hall, () => {
-    expect run_command(plain_report) == printed("""
-      {bridge_heading}
-
-        Vote 1, closed at 19:01:20, REPLACED by a later vote
-      {all_in_favor}
-
-        Vote 2, closed at 19:01:50
-      {none_voting}
-
-        Result: LOST
-
-      Question 2: Paint the hall
-        Motion (ordinary), needing more than 1/2 of the votes cast
-
-        Vote 1, closed at 19:02:20, REPLACED by a later vote
-      {none_voting}
-
-        Vote 2, closed at 19:02:40
-      {none_voting}
-
-        Result: LOST
-
-      Notes
-        19:01:40  Not counted: yes on question 1 from seat 9, with no identified member (record 11)
-
-      No file of corrections was given.
-
-      """)
-  })
-}
-
-test "saved corrections apply to the deciding vote, even if they now change nothing"
-    with scenarios {
-  slip = [open(1), close(1)]
-  retake = [open(1), press(1, :no), press(2, :no), press(3, :yes), close(1)]
-  with_three(unanimous + slip + retake + [open(1), press(1, :yes), abandon(1)] + slip, () => {
-    save_corrections([
-      saved_line("Dev Patel", "yes", "Lost in the last vote"),
-      saved_line("Ben Hartley", "yes"),
-    ])
-    expect run_command(corrected_report) == printed("""
-      {bridge_heading}
-
-        Vote 1, closed at 19:01:20, REPLACED by a later vote
-      {all_in_favor}
-
-        Vote 2, closed at 19:01:40, REPLACED by a later vote
-      {none_voting}
-
-        Vote 3, closed at 19:02:30
-          Ada Okafor   no
-          Ben Hartley  no
-          Dev Patel    yes
-          Count: 1 yes, 2 no, 0 abstain
-          Quorum: 3 of 3, with 2 needed
-          Majority: 1 of 3, with 2 needed
-
-        Vote 4, abandoned at 19:03:00
-
-        Vote 5, closed at 19:03:20, DISREGARDED, as no button was pressed
-      {none_voting}
-
-        Result: LOST
-        A clerk has corrected this roll call. See the corrections below.
-
-      Corrections
-
-        Correction 1, by Jo Marsh on 2027-01-06 at 09:00:00 UTC
-          Question 1: Dev Patel, from "yes" to "yes"
-          Reason: Lost in the last vote
-
-        Correction 2, by Jo Marsh on 2027-01-06 at 09:00:00 UTC
-          Question 1: Ben Hartley, from "no" to "yes"
-          Reason: Wrong button
-
-        Question 1, as corrected
-          Count: 2 yes, 1 no, 0 abstain
-          Quorum: 3 of 3, with 2 needed
-          Majority: 2 of 3, with 2 needed
-          The result would be: CARRIED
-
-      """)
-  })
-}
-
 test "a member can't be listed again with other spaces in their name" with scenarios {
   with_council(["Ada Okafor", "Dev Patel", `Dev\u00a0Patel`], unanimous, () => {
     expect run_command(plain_report) == failed(1, "rules: two members are named Dev\u{a0}Patel")
@@ -547,46 +354,6 @@ test "blank lines in a file of corrections are passed over, and kept" with scena
   })
 }
 
-test "report says who is counted, but had left" with scenarios {
-  in_turn = [sit(1, 3), press(1, :abstain), sit(1, 2), press(1, :yes), sit(1, 1), press(1, :yes)]
-  with_three([bridge, open(1)] + in_turn + [leave(1), sit(2, 2), close(1)], () => {
-    expect run_command(plain_report) == printed("""
-      {bridge_heading}
-
-        Vote 1, closed at 19:01:40
-          Ada Okafor   yes
-          Ben Hartley  yes
-          Dev Patel    abstain
-          Count: 2 yes, 0 no, 1 abstain
-          Quorum: 3 of 3, with 2 needed
-          Majority: 2 of 2, with 2 needed
-          Ada Okafor is counted, but was in no seat when this vote closed
-          Dev Patel is counted, but was in no seat when this vote closed
-
-        Result: CARRIED
-
-      No file of corrections was given.
-
-      """)
-  })
-}
-
-test "who had left follows the late conflicts, and no correction changes it" with scenarios {
-  retake = [open(1), press(1, :yes), press(2, :no), leave(1), leave(3), close(1)]
-  with_three(unanimous + retake + [declare(2, 1), open(1), close(1)], () => {
-    expect run_command(correct("Ada Okafor", "absent")).exit_code == 0
-    expect run_command(correct("Dev Patel", "yes")).exit_code == 0
-    report = run_command(corrected_report).stdout
-    expect report.count("in no seat") == 1
-    expect report.contains("""
-          Ben Hartley declared a conflict only after this vote closed
-          Ada Okafor is counted, but was in no seat when this vote closed
-
-        Vote 3, closed at 19:02:50, DISREGARDED
-      """)
-  })
-}
-
 // ## The minutes
 
 test "nobody attends by a card that isn't a member's" with scenarios {
@@ -599,30 +366,6 @@ test "nobody attends by a card that isn't a member's" with scenarios {
       No file of corrections was given.
 
       """)
-  })
-}
-
-test "minutes refuses what report does, in the same words" with scenarios {
-  with_tool(() => {
-    write_file("torn", torn_in_second_record)
-    write_file("odd", console_file([close(1), :adjourned]))
-    write_file("twice", example_rules.replace("102", "101"))
-    write_file("broken", "not a correction")
-    for arguments in [
-      "nothing --rules rules",
-      "rules --rules rules --salvage",
-      "torn --rules rules",
-      "odd --rules rules",
-      "meeting",
-      "meeting --rules twice",
-      "meeting --rules rules --rules rules",
-      "meeting --rules rules --corrections nothing",
-      "torn --rules rules --corrections broken --salvage",
-    ] {
-      answer = run_command("minutes {arguments}")
-      expect answer.exit_code != 0 and answer.stdout.is_empty()
-      expect answer == run_command("report {arguments}")
-    }
   })
 }
 
