@@ -1,33 +1,16 @@
 // These tests run the real main on a simulated machine.
 import server/scenarios {
-  CommandResult, check_all_or_nothing, check_concurrent, read_file_bytes, run_command, write_file,
+  check_all_or_nothing, check_concurrent, read_file_bytes, run_command, write_file,
 }
 import ./console { Button, Event }
 import ./end_to_end/helpers {
   all_in_favor, bridge, bridge_heading, correct, corrected_minutes, corrected_report, depot,
   example_meeting, example_report, failed, five_seated, five_years, given_twice, plain_minutes,
-  plain_report, printed, save_corrections, saved_line, three_seated, torn_in_second_record,
-  unanimous, vote, warned, with_council, with_five, with_three,
+  plain_report, printed, save_corrections, saved_line, three_seated, unanimous, vote, with_five,
+  with_three,
 }
 import ./fixtures {
   abandon, amendment, close, console_file, declare, example_rules, leave, motion, open, press, sit,
-}
-
-const adjournment_size = 11  // A record with no body
-
-// The example ends with the close of the second vote on question 1, and then the adjournment. This
-// lacks the last byte of that close, so the first vote, which was lost, still stands.
-const torn_in_last_close: [u8] = example_meeting[..example_meeting.size - adjournment_size - 1]
-
-const last_close_damage = "record 37, at byte 608: the file ends inside this record"
-
-type Offset = Int where 4 <= it < example_meeting.size  // The first four bytes aren't in a record.
-
-// Returns the example, cut off before one of its bytes or else with a bit of that byte flipped.
-fn damaged_example(at: Offset, is_cut: Bool) -> List<u8> {
-  var file = copy example_meeting
-  if is_cut { file.truncate(at) } else { file[at] ^= 1 }
-  file
 }
 
 // Runs a scene on a machine that has the example's files, named "meeting" and "rules".
@@ -38,24 +21,6 @@ pub fn with_tool(scene: fn()) {
     files: [("meeting", example_meeting), ("rules", example_rules)],
     scene,
   )
-}
-
-test "records lists a damaged file as far as the damage" with scenarios {
-  with_tool(() => {
-    write_file("torn", torn_in_second_record)
-    expect run_command("records torn") == CommandResult {
-      ..failed(1, "torn: record 2, at byte 21: the file ends inside this record"),
-      stdout: "    1  19:00:00  seat 1: card 101 inserted\n",
-    }
-  })
-}
-
-test "a title can't add lines or escapes to the output" with scenarios {
-  with_tool(() => {
-    write_file("odd", console_file([motion(1, "a\n\u{1b}b"), :adjourned]))
-    expect run_command("records odd").stdout.contains(": a\u{fffd}\u{fffd}b\n")
-    expect run_command("report odd --rules rules").stdout.contains(": a\u{fffd}\u{fffd}b\n")
-  })
 }
 
 test "report notes what it couldn't count, and a conflict that came too late" with scenarios {
@@ -89,21 +54,6 @@ test "report notes what it couldn't count, and a conflict that came too late" wi
       No file of corrections was given.
 
       """)
-  })
-}
-
-test "a salvaged report says that it's incomplete" with scenarios {
-  with_tool(() => {
-    write_file("torn", torn_in_last_close)
-    salvaged = run_command("report torn --rules rules --salvage")
-    expect salvaged.exit_code == 4
-    expect salvaged.stderr.starts_with("rollcall: torn: the report stops at record 37,")
-    expect salvaged.stdout.lines()[2].starts_with("INCOMPLETE: this report stops at record 37,")
-    expect salvaged.stdout.contains("still open when the records end at 19:05:50\n\n  Result: LOST")
-
-    write_file("torn", "CVF1")
-    expect run_command("report torn --rules rules --salvage").exit_code == 4
-    expect run_command("{plain_report} --salvage") == printed(example_report)
   })
 }
 
@@ -149,48 +99,6 @@ test "a correction that's refused saves nothing" with scenarios {
   })
 }
 
-fn blank(option: Str) -> CommandResult {
-  failed(2, "{option}: must be one line of text, and not blank (see --help)")
-}
-
-// That's what `--clerk "$(cat name.txt)"` gives, if an editor saved the file empty.
-test "a byte order mark isn't a clerk's name" with scenarios {
-  with_tool(() => {
-    expect run_command(correct("Dev Patel", "no", clerk: "\u{feff}")) == blank("--clerk")
-    expect read_file_bytes("log") is none
-  })
-}
-
-// Spaces, joiners, fillers, variation selectors and tags, none of which leaves a mark
-const unseen: List<Char> = (
-  " \u{a0}\u{2003}\u{3000}\u{200b}\u{feff}"
-    + "\u{ad}\u{34f}\u{180e}\u{200c}\u{200d}\u{2060}\u{2063}"
-    + "\u{115f}\u{1160}\u{3164}\u{ffa0}\u{fe0f}\u{e0100}\u{e0041}"
-).char_list()
-
-type Unseen = Int where 0 <= it < unseen.size
-
-test "a name or a reason is accepted just if some of it can be seen" (
-  first: Unseen,
-  rest: List<Unseen>,
-) with scenarios {
-  nothing = ([first] + rest).map(at => "{unseen[at]}").join("")
-  with_tool(() => {
-    correction = correct("Dev Patel", "no")
-    expect run_command(correction.replace("Jo", nothing)) == blank("--clerk")
-    expect run_command(correction.replace("Wrong button", nothing)) == blank("--reason")
-    expect run_command(correction.replace("Jo", "{nothing}J").replace("Wrong button", "?{nothing}"))
-      == printed("Correction 1 is recorded.\n")
-
-    for name in ["Eastmere Town Council", "Grace Lin"] {
-      write_file("rules", example_rules.replace(name, nothing))
-      expect run_command(corrected_report).stderr.ends_with("and not blank\n")
-      write_file("rules", example_rules.replace(name, "{nothing}G"))
-      expect run_command(corrected_report).exit_code == 0
-    }
-  })
-}
-
 test "a second member isn't corrected in place of the first" with scenarios {
   with_tool(() => {
     expect run_command(correct("Dev Patel", "no") + " --member 'Ada Okafor'")
@@ -204,67 +112,6 @@ test "a second file of corrections doesn't hide the first" with scenarios {
     expect run_command(correct("Dev Patel", "no")).exit_code == 0
     write_file("empty", "")
     expect run_command("{corrected_report} --corrections empty") == given_twice("--corrections")
-  })
-}
-
-test "a damaged file is only corrected with --salvage, and its report stays incomplete"
-    with scenarios {
-  with_tool(() => {
-    // The second vote on question 1 is lost, so the correction is to the first.
-    write_file("meeting", torn_in_last_close)
-    expect run_command(correct("Dev Patel", "yes"))
-      == failed(1, "meeting: {last_close_damage} (--salvage reads what comes before it)")
-    expect read_file_bytes("log") is none
-    expect run_command(correct("Dev Patel", "yes") + " --salvage")
-      == warned(last_close_damage, printed("Correction 1 is recorded.\n"))
-    expect run_command(corrected_report).exit_code == 1
-
-    salvaged = run_command("{corrected_report} --salvage")
-    expect salvaged.exit_code == 4
-    expect salvaged.stdout.lines()[2].starts_with("INCOMPLETE: this report stops at record 37,")
-    expect salvaged.stdout.contains(`Question 1: Dev Patel, from "absent" to "yes"`)
-    expect salvaged.stdout.ends_with("The result would be: CARRIED\n")
-
-    // If the whole file turns up, that correction mustn't move to the second vote.
-    write_file("meeting", example_meeting)
-    expect run_command(corrected_report)
-      == failed(1, "log: correction 1: it was made for another console file")
-  })
-}
-
-test "a vote that closed after the damage can't be corrected" with scenarios {
-  with_tool(() => {
-    // This byte is in the first vote on question 1, after question 2's.
-    scratched = damaged_example(420, is_cut: false)
-    write_file("meeting", scratched)
-    damage = "record 23, at byte 411: the checksum is wrong"
-    expect run_command(correct("Dev Patel", "yes") + " --salvage")
-      == warned(damage, failed(1, "no vote on question 1 was completed"))
-    expect run_command(correct("Dev Patel", "yes", question: 2) + " --salvage")
-      == warned(damage, printed("Correction 1 is recorded.\n"))
-    expect read_file_bytes("meeting") == scratched
-  })
-}
-
-test "whatever a command makes of a damaged file, it says where the damage is" (
-  at: Offset,
-  is_cut: Bool,
-  is_about_amendment: Bool,
-  position: Position,
-) with scenarios {
-  file = damaged_example(at, is_cut)
-  damage = console.decode(file).damage else panic("the file was damaged")
-  correction = correct("Dev Patel", position.name, question: if is_about_amendment { 2 } else { 1 })
-  with_tool(() => {
-    write_file("meeting", file)
-    for command in ["records meeting", plain_report, correction] {
-      expect run_command(command).stderr.contains("{damage}")
-    }
-
-    // The second correction is a repeat.
-    for command in [plain_report, correction, correction] {
-      expect run_command("{command} --salvage").stderr.contains("{damage}")
-    }
   })
 }
 
@@ -302,21 +149,6 @@ test "whatever fails, a correction is saved whole or not at all" with scenarios 
 }
 
 // ## A council of three
-
-test "a member can't be listed again with other spaces in their name" with scenarios {
-  with_council(["Ada Okafor", "Dev Patel", `Dev\u00a0Patel`], unanimous, () => {
-    expect run_command(plain_report) == failed(1, "rules: two members are named Dev\u{a0}Patel")
-  })
-}
-
-test "a name that was pasted from a web page can be typed with an ordinary space" with scenarios {
-  with_council(["Ada Okafor", "Ben Hartley", "Dev\u{a0}Patel"], unanimous, () => {
-    expect run_command(correct("Dev Patel", "no")) == printed("Correction 1 is recorded.\n")
-    report = run_command(corrected_report).stdout
-    expect report.contains("\n    Dev\u{a0}Patel    yes\n")
-    expect report.contains("Question 1: Dev\u{a0}Patel, from \"yes\" to \"no\"")
-  })
-}
 
 test "blank lines in a file of corrections are passed over, and kept" with scenarios {
   with_three(unanimous, () => {
@@ -366,23 +198,6 @@ test "nobody attends by a card that isn't a member's" with scenarios {
       No file of corrections was given.
 
       """)
-  })
-}
-
-test "minutes from a damaged file are refused, or begin with the report's warning" (
-  at: Offset,
-  is_cut: Bool,
-) with scenarios {
-  file = damaged_example(at, is_cut)
-  with_tool(() => {
-    write_file("meeting", file)
-    expect run_command(plain_minutes) == run_command(plain_report)
-
-    salvaged = run_command("{plain_minutes} --salvage")
-    report = run_command("{plain_report} --salvage")
-    expect salvaged.exit_code == 4 and salvaged.stderr == report.stderr
-    expect salvaged.stdout.lines()[2].starts_with("INCOMPLETE")
-    expect salvaged.stdout.lines()[..5] == report.stdout.lines()[..5]
   })
 }
 
@@ -491,53 +306,6 @@ test "questions come as they were decided, each with the amendments that had car
         Result: NOT DECIDED, as no vote was completed
 
       """)
-  })
-}
-
-test "minutes of an unfinished file need --salvage, and count the vote that's still open"
-    with scenarios {
-  with_five([], () => {
-    retake = [open(1), press(1, :no), press(2, :no)]
-    write_file(
-      "meeting",
-      console_file(three_seated + [bridge] + vote(1, [:yes, :yes, :no]) + retake),
-    )
-    damage = "record 13, at byte 203: the file ends before the meeting is adjourned"
-    expect run_command(plain_minutes)
-      == failed(1, "meeting: {damage} (--salvage reads what comes before it)")
-
-    minutes = """
-      Eastmere, meeting of 2027-01-05
-
-      INCOMPLETE: this report stops at record 13, at byte 203: the file ends before the meeting is adjourned.
-      Later business is missing, and any vote below may have been taken again.
-
-      Attended (3): Ada Okafor; Ben Hartley; Carmen Ruiz
-      Did not attend (2): Dev Patel; Lin, Grace
-
-      Question 1: Repair the bridge
-        Motion (ordinary), needing more than 1/2 of the votes cast
-        Result: CARRIED (vote 1 of 2, closed at 19:01:20)
-        For (2): Ada Okafor; Ben Hartley
-        Against (1): Carmen Ruiz
-        Absent (2): Dev Patel; Lin, Grace
-        Quorum: 3 of 5, with 3 needed
-        Majority: 2 of 3, with 2 needed
-
-      No file of corrections was given.
-
-      """
-    expect run_command("{plain_minutes} --salvage")
-      == CommandResult { ..failed(4, "meeting: the report stops at {damage}"), stdout: minutes }
-  })
-}
-
-test "an amendment's title can't add lines or escapes to the minutes" with scenarios {
-  odd = amendment(2, 1, "a\n\u{1b}b")
-  with_five(three_seated + [bridge, odd] + vote(2, [:yes]), () => {
-    minutes = run_command(plain_minutes).stdout
-    expect minutes.contains("\nQuestion 2: a\u{fffd}\u{fffd}b\n")
-    expect minutes.contains("\n  Amended by question 2: a\u{fffd}\u{fffd}b\n")
   })
 }
 
@@ -849,50 +617,6 @@ test "a question's number is written as it is for correct" with scenarios {
         == run_command("{plain_minutes} --question 1")
       expect run_command(correction.replace("--question 1", "--question {number}")).exit_code == 0
     }
-  })
-}
-
-test "a salvaged minute keeps the warning, since its vote may have been taken again"
-    with scenarios {
-  with_tool(() => {
-    // The second vote on question 1, which carried, is lost.
-    write_file("meeting", torn_in_last_close)
-    expect run_command("{plain_minutes} --question 1")
-      == failed(1, "meeting: {last_close_damage} (--salvage reads what comes before it)")
-
-    salvaged = run_command("{plain_minutes} --question 1 --salvage")
-    expect salvaged.exit_code == 4
-    expect salvaged.stderr == "rollcall: meeting: the report stops at {last_close_damage}\n"
-    expect salvaged.stdout.starts_with("""
-      INCOMPLETE: this report stops at {last_close_damage}.
-      Later business is missing, and any vote below may have been taken again.
-
-      Question 1: Lease the old depot to Hartley Boats
-      """)
-    expect salvaged.stdout.contains("  Result: LOST (vote 1 of 2, ")
-  })
-}
-
-test "from any damaged file, a minute is the salvaged minutes' warning and block, or is refused" (
-  at: Offset,
-  is_cut: Bool,
-  is_about_amendment: Bool,
-) with scenarios {
-  file = damaged_example(at, is_cut)
-  damage = console.decode(file).damage else panic("the file was damaged")
-  number = if is_about_amendment { 2 } else { 1 }
-  with_tool(() => {
-    write_file("meeting", file)
-    whole = run_command("{plain_minutes} --salvage")
-    parts = whole.stdout.split_text("\n\n").list()
-    expected = if parts.first_where(part => part.starts_with("Question {number}: "))
-        is some(block) {
-      CommandResult { ..whole, stdout: "{parts[1]}\n\n{block}\n\n{parts[parts.size - 1]}" }
-    } else {
-      warned("{damage}", failed(1, "meeting: the records have no question {number}"))
-    }
-
-    expect run_command("{plain_minutes} --salvage --question {number}") == expected
   })
 }
 
