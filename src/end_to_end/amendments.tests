@@ -230,16 +230,26 @@ test "an amendment's final result follows its own amendments, even without a quo
 test "what an amendment was itself amended by follows its own block, and so its final vote"
     with scenarios {
   adopted = five_seated
-    + [depot, five_years, amendment(3, 2)]
+    + [depot, five_years, amendment(3, 2, "Replace five with fifty")]
     + divided(3, 3)
     + divided(2, 3)
-    + divided(1, 3)
-  with_five(adopted + divided(3, 0) + divided(2, 3), () => {
+    + divided(1, 4)
+  with_five(adopted + divided(3, 0) + divided(2, 4), () => {
     expect not run_command("{plain_minutes} --question 2").stdout.contains("Amended by")
-    expect run_command("{plain_minutes} --question 1").stdout.lines()[2..4] == [
-      "  Amended by question 2: Limit it to five years",
-      "    Question 2 was taken again later: CARRIED",
-    ]
+    expect run_command("{plain_minutes} --question 1") == printed("""
+      Question 1: Lease the depot
+        Motion (ordinary), needing more than 1/2 of the votes cast
+        Amended by question 2: Limit it to five years
+          Question 2 was taken again later: CARRIED
+        Result: CARRIED (vote 1 of 1, closed at 19:04:40)
+        For (4): Ada Okafor; Ben Hartley; Carmen Ruiz; Dev Patel
+        Against (1): Lin, Grace
+        Quorum: 5 of 5, with 3 needed
+        Majority: 4 of 5, with 3 needed
+
+      No file of corrections was given.
+
+      """)
   })
 }
 

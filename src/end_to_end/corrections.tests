@@ -6,8 +6,8 @@ import ../fixtures { close, console_file, example_rules, leave, motion, open, si
 import ../main { with_tool }
 import ./helpers {
   all_in_favor, bridge_heading, correct, corrected_minutes, corrected_report, depot,
-  example_meeting, example_report, failed, five_years, printed, save_corrections, saved_line,
-  three_seated, unanimous, vote, with_five, with_three,
+  example_meeting, example_report, failed, five_seated, five_years, printed, save_corrections,
+  saved_line, three_seated, unanimous, vote, with_five, with_three,
 }
 
 // ## Printing
@@ -151,6 +151,18 @@ test "a correction that's refused saves nothing" with scenarios {
     expect run_command(correct("Zed", "no")) == failed(1, "no member is named Zed")
     expect run_command(correct("Dev Patel", "no", clerk: " ")).exit_code == 2
     expect run_command(corrected_report) == failed(2, "log: no such file or folder")
+  })
+}
+
+test "a saved correction may be repeated by its own clerk, but not by another" with scenarios {
+  with_five(five_seated + [depot] + vote(1, [:yes, :yes, :yes, :no, :no]), () => {
+    save_corrections([saved_line("Ada Okafor", "no")])
+    saved = read_file_bytes("log")
+    expect run_command(correct("ADA OKAFOR", "no", "Jo  Marsh"))
+      == printed("Correction 1 was already recorded.\n")
+    expect run_command(correct("Ada Okafor", "no", "Sam Reed"))
+      == failed(1, `Ada Okafor is already recorded as "no" on question 1`)
+    expect read_file_bytes("log") == saved
   })
 }
 

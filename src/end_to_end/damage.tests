@@ -5,8 +5,9 @@ import ../fixtures { console_file, open, press }
 import ../main { with_tool }
 import ../tally { Position }
 import ./helpers {
-  bridge, correct, corrected_report, depot, example_meeting, example_report, failed, plain_minutes,
-  plain_report, printed, three_seated, torn_in_second_record, vote, warned, with_five,
+  bridge, correct, corrected_report, depot, example_meeting, example_report, failed, five_seated,
+  plain_minutes, plain_report, printed, three_seated, torn_in_second_record, vote, warned,
+  with_council, with_five,
 }
 
 const adjournment_size = 11  // A record with no body
@@ -213,5 +214,83 @@ test "from any damaged file, a minute is the salvaged minutes' warning and block
     }
 
     expect run_command("{plain_minutes} --salvage --question {number}") == expected
+  })
+}
+
+// ## A retake that was lost
+
+const retake_damage = "record 20, at byte 305: the file ends inside this record"
+
+// Question 1 is lost, and would then carry, but the file ends in the checksum of that retake's
+// close.
+fn with_torn_retake(scene: fn()) {
+  events = five_seated
+    + [depot]
+    + vote(1, [:yes, :yes, :no, :no, :no])
+    + vote(1, [:yes, :yes, :yes, :no, :no])
+  file = console_file(events)
+  with_council(["Ada Okafor", "Ben Hartley", "Carmen Ruiz", "Dev Patel", "Eve Lund"], [], () => {
+    write_file("meeting", file[..file.size - 3])
+    scene()
+  })
+}
+
+test "if a retake's close is torn, the report and the minute go by the earlier vote"
+    with scenarios {
+  incomplete = failed(4, "meeting: the report stops at {retake_damage}")
+  warning = """
+    INCOMPLETE: this report stops at {retake_damage}.
+    Later business is missing, and any vote below may have been taken again.
+    """
+  report = """
+    Eastmere, meeting of 2027-01-05
+
+    {warning}
+
+    Question 1: Lease the depot
+      Motion (ordinary), needing more than 1/2 of the votes cast
+
+      Vote 1, closed at 19:02:00
+        Ada Okafor   yes
+        Ben Hartley  yes
+        Carmen Ruiz  no
+        Dev Patel    no
+        Eve Lund     no
+        Count: 2 yes, 3 no, 0 abstain
+        Quorum: 5 of 5, with 3 needed
+        Majority: 2 of 5, with 3 needed
+
+      Vote 2, still open when the records end at 19:03:00
+
+      Result: LOST
+
+    No file of corrections was given.
+
+    """
+  minute = """
+    {warning}
+
+    Question 1: Lease the depot
+      Motion (ordinary), needing more than 1/2 of the votes cast
+      Result: LOST (vote 1 of 2, closed at 19:02:00)
+      For (2): Ada Okafor; Ben Hartley
+      Against (3): Carmen Ruiz; Dev Patel; Eve Lund
+      Quorum: 5 of 5, with 3 needed
+      Majority: 2 of 5, with 3 needed
+
+    No file of corrections was given.
+
+    """
+  with_torn_retake(() => {
+    expect run_command("{plain_report} --salvage") == CommandResult { ..incomplete, stdout: report }
+    expect run_command("{plain_minutes} --salvage --question 1")
+      == CommandResult { ..incomplete, stdout: minute }
+  })
+}
+
+test "if a retake's close is torn, a correction is to the earlier vote" with scenarios {
+  with_torn_retake(() => {
+    expect run_command(correct("Carmen Ruiz", "yes", "Jo Marsh") + " --salvage")
+      == warned(retake_damage, printed("Correction 1 is recorded.\n"))
   })
 }

@@ -1,6 +1,8 @@
 // The full minutes: who attended, the deciding votes, and who came or went between them.
-import server/scenarios { run_command }
-import ../fixtures { close, declare, leave, motion, open, press, sit }
+import server/scenarios { run_command, write_file }
+import ../console { Button }
+import ../fixtures { close, console_file, declare, leave, motion, open, press, sit }
+import ../main { with_tool }
 import ./helpers {
   bridge, depot, five_years, plain_minutes, printed, three_seated, vote, with_five,
 }
@@ -51,6 +53,66 @@ test "minutes give only the deciding votes, and who joined between them" with sc
         Recused (1): Ben Hartley
         Quorum: 4 of 5, with 3 needed
         Majority: 3 of 4, with 3 needed
+
+      No file of corrections was given.
+
+      """)
+  })
+}
+
+const three_majorities = """
+  \{"council": "Eastmere",
+   "members": [\{"name": "Ada Okafor", "cards": [1]}, \{"name": "Ben Hartley", "cards": [2]},
+               \{"name": "Carmen Ruiz", "cards": [3]}, \{"name": "Dev Patel", "cards": [4]},
+               \{"name": "Eve Lund", "cards": [5]}],
+   "quorum": \{"needs": "at least 4/5", "counts_recused": true},
+   "majorities": \{"land": \{"needs": "at least 2/3", "of": "present"},
+                  "budget": \{"needs": "more than 1/2", "of": "eligible_members"},
+                  "charter": \{"needs": "at least 2/5", "of": "all_members"}}}
+  """
+
+test "the same roll call is decided by the majority for each question's kind" with scenarios {
+  buttons: List<Button> = [:yes, :yes, :yes, :abstain]
+  events = three_seated
+    + [sit(4, 4), motion(1, "Sell the depot", "land"), declare(2, 1)]
+    + vote(1, buttons)
+    + [motion(2, "Raise the rates", "budget"), declare(2, 2)]
+    + vote(2, buttons)
+    + [motion(3, "Meet on Mondays", "charter"), declare(2, 3)]
+    + vote(3, buttons)
+  roll_call = """
+      For (2): Ada Okafor; Carmen Ruiz
+      Abstained (1): Dev Patel
+      Recused (1): Ben Hartley
+      Absent (1): Eve Lund
+      Quorum: 4 of 5, with 4 needed
+    """
+  with_tool(() => {
+    write_file("rules", three_majorities)
+    write_file("meeting", console_file(events + [:adjourned]))
+    expect run_command(plain_minutes) == printed("""
+      Eastmere, meeting of 2027-01-05
+
+      Attended (4): Ada Okafor; Ben Hartley; Carmen Ruiz; Dev Patel
+      Did not attend (1): Eve Lund
+
+      Question 1: Sell the depot
+        Motion (land), needing at least 2/3 of the members present and not recused
+        Result: CARRIED (vote 1 of 1, closed at 19:01:50)
+      {roll_call}
+        Majority: 2 of 3, with 2 needed
+
+      Question 2: Raise the rates
+        Motion (budget), needing more than 1/2 of the members not recused
+        Result: LOST (vote 1 of 1, closed at 19:03:10)
+      {roll_call}
+        Majority: 2 of 4, with 3 needed
+
+      Question 3: Meet on Mondays
+        Motion (charter), needing at least 2/5 of the members
+        Result: CARRIED (vote 1 of 1, closed at 19:04:30)
+      {roll_call}
+        Majority: 2 of 5, with 2 needed
 
       No file of corrections was given.
 
