@@ -40,9 +40,8 @@ pub spec fn standing(
   member: MemberIndex,
 ) -> Position? {
   last = entries.last() else {
-    some(:closed(recorded, _, _)) =
-      meeting.deciding_vote(held.votes, question)?.ending else return none
-    return recorded.get(member)
+    deciding = try meeting.deciding_vote(held.votes, question)
+    return deciding.roll_call.get(member)
   }
 
   if last.correction.question == question and last.member == member {
@@ -165,10 +164,10 @@ fn Register.enter(edit self, correction: Correction, held: Meeting, members: [Me
 
   member = member_named(members, correction.member)
     else fail Rejected { reason: "no member is named {correction.member}" }
-  some(:closed(recorded, _, _)) = meeting.deciding_vote(held.votes, correction.question)?.ending
+  deciding = meeting.deciding_vote(held.votes, correction.question)
     else fail Rejected { reason: "no vote on question {correction.question} was completed" }
 
-  edit roll_call = @corrected.get_or_insert(correction.question, recorded)
+  edit roll_call = @corrected.get_or_insert(correction.question, deciding.roll_call)
   was = replace(edit roll_call[member], correction.position)
   @entries.push(Entry { correction, member, was })
 

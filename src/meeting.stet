@@ -7,19 +7,37 @@ import ./remarks { Remark }
 import ./rules { Member, MemberIndex, Rules }
 import ./tally { Position, RollCall }
 
-// `departed` lists those who are counted, but were in no seat at the close, in the rules' order.
-// `unidentified` lists the seats that pressed while they had no identified member, in rising order.
-pub type Ending =
-  | closed(RollCall, departed: List<MemberIndex>, unidentified: List<Seat>)
-  | abandoned
-  | left_open
+// Each time that voting was opened on a question, by how it ended.
+pub type Vote = closed(ClosedVote) | abandoned(UnclosedVote) | left_open(UnclosedVote)
 
-pub data Vote {
+pub data ClosedVote {
   question: QuestionNumber,
-  at: Size,  // the index of the record that ended the vote, or else of the last record
+  at: Size,  // the index of the record that closed it
   time: Moment,
-  ending: Ending,
+  roll_call: RollCall,
+  departed: List<MemberIndex>,  // counted, but in no seat at the close, in the rules' order
+  unidentified: List<Seat>,  // seats that pressed with no identified member, in rising order
   is_empty: Bool,  // no button was pressed while it was open, not even one that isn't counted
+}
+
+pub data UnclosedVote {
+  question: QuestionNumber,
+  at: Size,  // the index of the record that abandoned it, or else of the last record
+  time: Moment,
+}
+
+pub fn Vote.question(self) -> QuestionNumber {
+  match self {
+    :closed(vote) => vote.question
+    :abandoned(vote) | :left_open(vote) => vote.question
+  }
+}
+
+pub fn Vote.at(self) -> Size {
+  match self {
+    :closed(vote) => vote.at
+    :abandoned(vote) | :left_open(vote) => vote.at
+  }
 }
 
 pub data Note { record_number: Int, time: Moment, remark: Remark }
@@ -50,13 +68,13 @@ pub BadRecord is Shown {
 
 // Says that a vote's roll call, if it has one, is what the records show when voting closed.
 spec fn Vote.is_faithful(self, records: [Record], members: [Member]) -> Bool {
-  :closed(roll_call, departed, unidentified) = @ending else return true
-  @at < records.size
-    and records[@at].event == :closed(@question)
-    and is_roll_call(roll_call, @question, records[..@at], members)
-    and are_departed(departed, roll_call, records[..@at], members)
-    and are_unidentified(unidentified, records[..@at], members)
-    and @is_empty == not history.has_press(records[..@at])
+  :closed(vote) = self else return true
+  vote.at < records.size
+    and records[vote.at].event == :closed(vote.question)
+    and is_roll_call(vote.roll_call, vote.question, records[..vote.at], members)
+    and are_departed(vote.departed, vote.roll_call, records[..vote.at], members)
+    and are_unidentified(vote.unidentified, records[..vote.at], members)
+    and vote.is_empty == not history.has_press(records[..vote.at])
 }
 
 spec fn is_roll_call(
@@ -96,11 +114,11 @@ spec fn are_unidentified(seats: [Seat], before: [Record], members: [Member]) -> 
 spec fn are_complete(votes: [Vote], records: [Record]) -> Bool {
   (every at, record in records {
     if record.event is :closed(_) {
-      any vote in votes { vote.at == at and vote.ending is :closed(_, _, _) }
+      any vote in votes { vote.at() == at and vote is :closed(_) }
     }
   })
     and every later in 0..votes.size {
-      every earlier in 0..later { votes[earlier].at < votes[later].at }
+      every earlier in 0..later { votes[earlier].at() < votes[later].at() }
     }
 }
 
@@ -133,8 +151,8 @@ pub fn reconstruct(records: [Record], council: Rules) -> Meeting {
 
     invariant room.follows(records[..at], council.members)
     invariant business.follows(records[..at], council.members)
-    invariant are_complete(votes, records[..at]) and every vote in votes { vote.at < at }
-    invariant open is none or every vote in votes { vote.at < at - 1 }
+    invariant are_complete(votes, records[..at]) and every vote in votes { vote.at() < at }
+    invariant open is none or every vote in votes { vote.at() < at - 1 }
     invariant every vote in votes { vote.is_faithful(records, council.members) }
 
     if problem_with(record.event, business, open, council) is some(problem) {
@@ -164,12 +182,20 @@ pub fn reconstruct(records: [Record], council: Rules) -> Meeting {
         prove are_departed(departed, roll_call, records[..at], council.members)
         seats = unidentified.keys().sorted()
         prove are_unidentified(seats, records[..at], council.members)
-        ending = Ending.closed(roll_call, departed, seats)
-        votes.push(Vote { question, at, time: record.time, ending, is_empty })
+        votes.push(:closed(ClosedVote {
+          question,
+          at,
+          time: record.time,
+          roll_call,
+          departed,
+          unidentified: seats,
+          is_empty,
+        }))
+
         open = none
       }
       :abandoned(question) => {
-        votes.push(Vote { question, at, time: record.time, ending: :abandoned, is_empty })
+        votes.push(:abandoned(UnclosedVote { question, at, time: record.time }))
         open = none
       }
       else => {}
@@ -181,7 +207,7 @@ pub fn reconstruct(records: [Record], council: Rules) -> Meeting {
 
   if open is some(question) {
     at = records.size - 1
-    votes.push(Vote { question, at, time: records[at].time, ending: :left_open, is_empty })
+    votes.push(:left_open(UnclosedVote { question, at, time: records[at].time }))
   }
 
   for edit note in notes { note.remark.settle(business) }
@@ -215,15 +241,16 @@ fn problem_with(event: Event, business: Agenda, open: QuestionNumber?, council: 
   none
 }
 
-fn Vote.is_closed_on(self, question: QuestionNumber) -> Bool {
-  @question == question and @ending is :closed(_, _, _)
+fn Vote.closed_on(self, question: QuestionNumber) -> read ClosedVote? {
+  if self is :closed(vote) and vote.question == question { vote } else { none }
 }
 
 // Returns the vote that decides a question. Of those on it that closed, that's the last one that
 // isn't empty, or the last of all if they're all empty.
-pub fn deciding_vote(votes: [Vote], question: QuestionNumber) -> read Vote? {
-  votes.last_where(vote => vote.is_closed_on(question) and not vote.is_empty)
-    else votes.last_where(vote => vote.is_closed_on(question))
+pub fn deciding_vote(votes: [Vote], question: QuestionNumber) -> read ClosedVote? {
+  at = votes.find_last_where(each => each.closed_on(question) is some(vote) and not vote.is_empty)
+    else votes.find_last_where(each => each.closed_on(question) is not none)
+  votes[try at].closed_on(question)
 }
 
 // A question is decided by the roll call at the last record that closes voting on it after a press.

@@ -7,9 +7,8 @@ fn meeting_of(events: [Event]) -> Meeting {
 // Returns where the first two members stood in the vote that decides question 1.
 fn decided(events: [Event]) -> RollCall? {
   held = meeting_of(events)
-  :closed(roll_call, _, _) =
-    (try deciding_vote(held.votes, QuestionNumber(1))).ending else return none
-  copy roll_call[..2]
+  deciding = try deciding_vote(held.votes, QuestionNumber(1))
+  copy deciding.roll_call[..2]
 }
 
 const first_vote: List<Event> = [open(1), press(1, :yes), press(2, :no), close(1)]
@@ -41,8 +40,7 @@ test "a vote that doesn't close decides nothing" {
   expect decided([open(1), press(1, :yes)]) is none
   expect decided(first_vote + [open(1), press(1, :no), each(abandon(1), :adjourned)])
     is some([:yes, :no])
-  expect meeting_of([open(1), abandon(1), open(1)]).votes.map(vote => vote.ending)
-    == [:abandoned, :left_open]
+  expect meeting_of([open(1), abandon(1), open(1)]).votes is [:abandoned(_), :left_open(_)]
 }
 
 test "a conflict that's declared during a vote cancels the member's press" {

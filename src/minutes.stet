@@ -4,36 +4,21 @@ import ./attendance { Movement }
 import ./console { Damage, Question, QuestionNumber, Record, Seat }
 import ./corrections { Register }
 import ./listing { clock_time }
-import ./meeting { Meeting, Vote }
+import ./meeting { ClosedVote, Meeting, Vote }
 import ./report { emit }
 import ./rules { MemberIndex, Rules }
 import ./tally { Outcome, Position, RollCall }
 
-// The vote that decided a question.
-data Decision {
-  number: Int,  // among the votes on that question, counting from 1
-  at: Size,     // the index of the record that closed it
-  time: Moment,
-  roll_call: RollCall,
-  departed: List<MemberIndex>,
-  unidentified: List<Seat>,
-}
-
-// `votes` are all those on this question.
-data Item { question: Question, votes: List<Vote>, decision: Decision? }
+// `votes` are all those on this question, and `decision` is the one that decides it.
+data Item { question: Question, votes: List<Vote>, decision: ClosedVote? }
 
 type LinesByQuestion = Map<QuestionNumber, Text>
 type ItemsByQuestion = Map<QuestionNumber?, List<Item>>
 
-// Says that an item has its question's votes, and the roll call of the one that decides it, if any
-// does.
+// Says that an item has its question's votes, and the one that decides it, if any does.
 spec fn Item.is_faithful(self, votes: [Vote]) -> Bool {
-  if @votes != votes.filter(vote => vote.question == @question.number) { return false }
-  vote = meeting.deciding_vote(votes, @question.number) else return @decision is none
-  @decision is some(decision)
-    and vote.ending == :closed(decision.roll_call, decision.departed, decision.unidentified)
-    and vote.at == decision.at
-    and vote.time == decision.time
+  @votes == votes.filter(vote => vote.question() == @question.number)
+    and @decision == meeting.deciding_vote(votes, @question.number)
 }
 
 pub fn write<E>(
@@ -161,7 +146,7 @@ fn items(held: Meeting) -> List<Item> {
     }
   }
 
-  votes_by_question = held.votes.group_by(vote => vote.question)
+  votes_by_question = held.votes.group_by(vote => vote.question())
   var found = held.agenda.questions.map(
     question => item_for(question, votes_by_question.get(question.number) else [])
   )
@@ -173,27 +158,14 @@ fn items(held: Meeting) -> List<Item> {
 fn item_for(question: Question, votes: [Vote]) -> Item {
   claim result.question == question
   claim every all: List<Vote> {
-    if votes == all.filter(vote => vote.question == question.number) { result.is_faithful(all) }
+    if votes == all.filter(vote => vote.question() == question.number) { result.is_faithful(all) }
   } by {
-    prove if votes == all.filter(vote => vote.question == question.number) {
+    prove if votes == all.filter(vote => vote.question() == question.number) {
       meeting.deciding_vote(votes, question.number) == meeting.deciding_vote(all, question.number)
     }
   }
 
-  deciding = meeting.deciding_vote(votes, question.number)
-    else return Item { question, votes, decision: none }
-  :closed(roll_call, departed, unidentified) =
-    deciding.ending else panic("only a closed vote decides")
-  decision = Decision {
-    number: votes.count(vote => vote.at <= deciding.at),
-    at: deciding.at,
-    time: deciding.time,
-    roll_call,
-    departed,
-    unidentified,
-  }
-
-  Item { question, votes, decision }
+  Item { question, votes, decision: meeting.deciding_vote(votes, question.number) }
 }
 
 fn unapplied_conflicts(held: Meeting, council: Rules) -> Text {
@@ -250,11 +222,12 @@ fn as_recorded(item: Item, amendments: Str, held: Meeting, council: Rules) -> Te
 
   counted = report.tally_of(decision.roll_call, question, council)
   recused = held.agenda.recused_from(question.number)
+  vote_number = item.votes.count(vote => vote.at() <= decision.at)
   result_words = "  Result: " + report.outcome_words(counted.outcome)
   prove result_words == "  Result: " + report.result_of(question, held, council)
   heading
     + result_words
-    + " (vote {decision.number} of {item.votes.size}, closed at {clock_time(decision.time)})\n"
+    + " (vote {vote_number} of {item.votes.size}, closed at {clock_time(decision.time)})\n"
     + groups(decision.roll_call, council, "  ")
     + report.quorum_and_majority(counted, "  ")
     + report.late_conflicts(decision.roll_call, recused, council, "  ")
@@ -287,10 +260,9 @@ fn amended_by(item: Item, amendments: ItemsByQuestion, council: Rules) -> List<I
 
 // Judges only by the votes that ended before the record at `close`, or by all if there's none.
 fn Item.stood_as_carried(self, close: Size?, council: Rules) -> Bool {
-  earlier = @votes.filter(vote => if close is some(at) { vote.at < at } else { true })
-  some(:closed(roll_call, _, _)) =
-    meeting.deciding_vote(earlier, @question.number)?.ending else return false
-  report.tally_of(roll_call, @question, council).outcome is :carried
+  earlier = @votes.filter(vote => if close is some(at) { vote.at() < at } else { true })
+  deciding = meeting.deciding_vote(earlier, @question.number) else return false
+  report.tally_of(deciding.roll_call, @question, council).outcome is :carried
 }
 
 fn amendment_lines(item: Item, amendments: ItemsByQuestion, council: Rules) -> Text {
@@ -405,7 +377,7 @@ fn group(label: Str, members: [MemberIndex], council: Rules) -> Text {
 // that decides `amended`, or all of them if none does.
 spec fn had_carried(amendment: Question, amended: Question, held: Meeting, council: Rules) -> Bool {
   deciding = meeting.deciding_vote(held.votes, amended.number)
-  votes = held.votes.filter(vote => if deciding is some(last) { vote.at < last.at } else { true })
+  votes = held.votes.filter(vote => if deciding is some(last) { vote.at() < last.at } else { true })
   report.result_of(amendment, Meeting { ..held, votes }, council) == "CARRIED"
 }
 
@@ -480,19 +452,19 @@ proof fn judged_by_earlier_votes(amendment: Item, item: Item, held: Meeting, cou
 
   spec number = amendment.question.number
   spec close = item.decision?.at
-  spec all = held.votes.filter(vote => if close is some(at) { vote.at < at } else { true })
-  spec own = amendment.votes.filter(vote => if close is some(at) { vote.at < at } else { true })
+  spec all = held.votes.filter(vote => if close is some(at) { vote.at() < at } else { true })
+  spec own = amendment.votes.filter(vote => if close is some(at) { vote.at() < at } else { true })
   filter_twice(
     held.votes,
-    vote => vote.question == number,
-    vote => if close is some(at) { vote.at < at } else { true },
+    vote => vote.question() == number,
+    vote => if close is some(at) { vote.at() < at } else { true },
   )
   filter_twice(
     held.votes,
-    vote => if close is some(at) { vote.at < at } else { true },
-    vote => vote.question == number,
+    vote => if close is some(at) { vote.at() < at } else { true },
+    vote => vote.question() == number,
   )
-  prove own == all.filter(vote => vote.question == number)
+  prove own == all.filter(vote => vote.question() == number)
   prove meeting.deciding_vote(own, number) == meeting.deciding_vote(all, number)
 }
 

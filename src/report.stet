@@ -33,7 +33,7 @@ pub fn write<E>(
   emit(heading(held, council), add)
   if damage is some(found) { emit(damage_warning(found), add) }
 
-  votes_by_question = held.votes.group_by(vote => vote.question)
+  votes_by_question = held.votes.group_by(vote => vote.question())
   for question in held.agenda.questions {
     votes = votes_by_question.get(question.number) else []
     emit(question_section(question, votes, held, council), add)
@@ -65,10 +65,10 @@ spec fn gives_result(section: Str, question: Question, held: Meeting, council: R
 
 // The result comes from all of the meeting's votes, and the majority for the question's own kind.
 pub spec fn result_of(question: Question, held: Meeting, council: Rules) -> Str {
-  some(:closed(roll_call, _, _)) = meeting.deciding_vote(held.votes, question.number)?.ending
+  deciding = meeting.deciding_vote(held.votes, question.number)
     else return "NOT DECIDED, as no vote was completed"
   majority = council.majorities.get(question.kind) else return ""  // Such a meeting is refused.
-  match tally.decide(roll_call, council.quorum, majority).outcome {
+  match tally.decide(deciding.roll_call, council.quorum, majority).outcome {
     :carried => "CARRIED"
     :lost => "LOST"
     :no_quorum => "NOT DECIDED, as there was no quorum"
@@ -77,38 +77,39 @@ pub spec fn result_of(question: Question, held: Meeting, council: Rules) -> Str 
 
 // Shows every vote on a question, and then the result that stands.
 fn question_section(question: Question, votes: [Vote], held: Meeting, council: Rules) -> Text {
-  proved require votes == held.votes.filter(vote => vote.question == question.number)
+  proved require votes == held.votes.filter(vote => vote.question() == question.number)
   claim gives_result(result, question, held, council)
 
   var text = question_heading(question, council)
   deciding = meeting.deciding_vote(votes, question.number)
   prove deciding == meeting.deciding_vote(held.votes, question.number)
-  for index, vote in votes {
+  for index, each in votes {
     invariant text.starts_with("\nQuestion {question.number}: ")
 
     text.add("\n  Vote {index + 1}, ")
-    match vote.ending {
-      :abandoned => text.add("abandoned at {clock_time(vote.time)}\n")
-      :left_open => text.add("still open when the records end at {clock_time(vote.time)}\n")
-      :closed(roll_call, departed, _) => {
+    match each {
+      :abandoned(vote) => text.add("abandoned at {clock_time(vote.time)}\n")
+      :left_open(vote) => text.add("still open when the records end at {clock_time(vote.time)}\n")
+      :closed(vote) => {
         deciding_at = deciding?.at else panic("a question with a closed vote is decided by one")
         text.add("closed at {clock_time(vote.time)}")
         if vote.at < deciding_at { text.add(", REPLACED by a later vote") }
         if vote.at > deciding_at { text.add(", DISREGARDED, as no button was pressed") }
         text.add("\n")
-        text.add(names(roll_call, council) + counts(roll_call, question, council))
+        text.add(names(vote.roll_call, council) + counts(vote.roll_call, question, council))
         if vote.at == deciding_at {
           recused = held.agenda.recused_from(question.number)
-          text.add(late_conflicts(roll_call, recused, council, "    "))
-          text.add(departures(departed, council, "    "))
+          text.add(late_conflicts(vote.roll_call, recused, council, "    "))
+          text.add(departures(vote.departed, council, "    "))
         }
       }
     }
   }
 
-  verdict: Str = match deciding?.ending {
-    some(:closed(roll_call, _, _)) => verdict_of(roll_call, question, council)
-    else => no_vote_completed
+  verdict: Str = if deciding is some(vote) {
+    verdict_of(vote.roll_call, question, council)
+  } else {
+    no_vote_completed
   }
 
   text + "\n  Result: {verdict}\n"
