@@ -1,15 +1,10 @@
 // Puts the console's records into words, just as they are, so that a clerk can check a roll call.
 import printf
-import time
 import ./console { Event, Record }
+import ./wording { clock_time }
 
 pub fn line(record_number: Int, record: Record) -> Text {
   "{record_number}".pad_start(5) + "  {clock_time(record.time)}  {describe(record.event)}\n"
-}
-
-pub fn clock_time(moment: Moment) -> Text {
-  clock = time.time_of_day(moment)
-  "{clock.hour.zero_pad(2)}:{clock.minute.zero_pad(2)}:{clock.second.zero_pad(2)}"
 }
 
 fn describe(event: Event) -> Text {

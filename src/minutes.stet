@@ -3,11 +3,12 @@ import printf
 import ./attendance { Movement }
 import ./console { Damage, Question, QuestionNumber, Record, Seat }
 import ./corrections { Register }
-import ./listing { clock_time }
 import ./meeting { ClosedVote, Meeting, Vote }
-import ./report { emit }
+import ./printing { emit }
+import ./results
 import ./rules { MemberIndex, Rules }
-import ./tally { Outcome, Position, RollCall }
+import ./tally { Outcome, Position }
+import ./wording { clock_time }
 
 // `votes` are all those on this question, and `decision` is the one that decides it.
 data Item { question: Question, votes: List<Vote>, decision: ClosedVote? }
@@ -47,13 +48,13 @@ pub fn write<E>(
   // Nothing from a damaged file but its heading is shown until the warning has been.
   claim before emit(text, _) {
     damage is none
-      or text == report.heading(held, council)
+      or text == wording.heading(held, council)
       or text.starts_with("\nINCOMPLETE")
       or any emit(warning, _) returned _ { warning.starts_with("\nINCOMPLETE") }
   }
 
-  emit(report.heading(held, council), add)
-  if damage is some(found) { emit(report.damage_warning(found), add) }
+  emit(wording.heading(held, council), add)
+  if damage is some(found) { emit(wording.damage_warning(found), add) }
 
   movements = attendance.movements(records, council.members)
   emit(attendance_block(movements, council), add)
@@ -72,7 +73,7 @@ pub fn write<E>(
     emit(question_block(item, amendments, corrections, held, register, council), add)
   }
 
-  if register is none { emit(report.no_corrections_file, add) }
+  if register is none { emit(wording.no_corrections_file, add) }
 }
 
 // Returns one question's minute on its own, or none if the meeting has no such question.
@@ -90,9 +91,9 @@ pub fn excerpt(
     any item in items(held) {
       item.question.number == number
         and "\n" + text
-          == (if damage is some(found) { report.damage_warning(found) } else { "" })
+          == (if damage is some(found) { wording.damage_warning(found) } else { "" })
             + block_for(item, held, register, council)
-            + (if register is none { report.no_corrections_file } else { "" })
+            + (if register is none { wording.no_corrections_file } else { "" })
     }
   }
 
@@ -107,9 +108,9 @@ pub fn excerpt(
   corrections = corrections_by_question(register, council)
 
   // The warning stays, or a letter could give as final a vote that was taken again.
-  var text = if damage is some(found) { report.damage_warning(found) } else { "" }
+  var text = if damage is some(found) { wording.damage_warning(found) } else { "" }
   text.add(question_block(item, amendments, corrections, held, register, council))
-  if register is none { text.add(report.no_corrections_file) }
+  if register is none { text.add(wording.no_corrections_file) }
   text.trim_prefix("\n")
 }
 
@@ -124,7 +125,7 @@ spec fn block_for(item: Item, held: Meeting, register: Register?, council: Rules
 // Says that a block is headed by a question's number, and has that question's result.
 spec fn gives_result(block: Str, question: Question, held: Meeting, council: Rules) -> Bool {
   block.starts_with("\nQuestion {question.number}: ")
-    and block.contains("  Result: " + report.result_of(question, held, council))
+    and block.contains("  Result: " + results.result_of(question, held, council))
 }
 
 spec fn shows_presses(block: Str, seats: [Seat]) -> Bool {
@@ -173,7 +174,7 @@ fn unapplied_conflicts(held: Meeting, council: Rules) -> Text {
   if notes.is_empty() { return "" }
 
   var text = "\n"
-  for note in notes { text.add(report.note_line(note, council, "")) }
+  for note in notes { text.add(wording.note_line(note, council, "")) }
   text
 }
 
@@ -217,21 +218,21 @@ fn as_recorded(item: Item, amendments: Str, held: Meeting, council: Rules) -> Te
   claim if item.decision is some(decision) { shows_presses(result, decision.unidentified) }
 
   question = item.question
-  heading = report.question_heading(question, council) + amendments
-  decision = item.decision else return heading + "  Result: {report.no_vote_completed}\n"
+  heading = wording.question_heading(question, council) + amendments
+  decision = item.decision else return heading + "  Result: {wording.no_vote_completed}\n"
 
-  counted = report.tally_of(decision.roll_call, question, council)
+  counted = tally.for_question(decision.roll_call, question, council)
   recused = held.agenda.recused_from(question.number)
   vote_number = item.votes.count(vote => vote.at() <= decision.at)
-  result_words = "  Result: " + report.outcome_words(counted.outcome)
-  prove result_words == "  Result: " + report.result_of(question, held, council)
+  result_words = "  Result: " + wording.outcome_words(counted.outcome)
+  prove result_words == "  Result: " + results.result_of(question, held, council)
   heading
     + result_words
     + " (vote {vote_number} of {item.votes.size}, closed at {clock_time(decision.time)})\n"
     + groups(decision.roll_call, council, "  ")
-    + report.quorum_and_majority(counted, "  ")
-    + report.late_conflicts(decision.roll_call, recused, council, "  ")
-    + report.departures(decision.departed, council, "  ")
+    + wording.quorum_and_majority(counted, "  ")
+    + wording.late_conflicts(decision.roll_call, recused, council, "  ")
+    + wording.departures(decision.departed, council, "  ")
     + lost_presses(decision.unidentified)
 }
 
@@ -262,7 +263,7 @@ fn amended_by(item: Item, amendments: ItemsByQuestion, council: Rules) -> List<I
 fn Item.stood_as_carried(self, close: Size?, council: Rules) -> Bool {
   earlier = @votes.filter(vote => if close is some(at) { vote.at() < at } else { true })
   deciding = meeting.deciding_vote(earlier, @question.number) else return false
-  report.tally_of(deciding.roll_call, @question, council).outcome is :carried
+  tally.for_question(deciding.roll_call, @question, council).outcome is :carried
 }
 
 fn amendment_lines(item: Item, amendments: ItemsByQuestion, council: Rules) -> Text {
@@ -276,7 +277,7 @@ fn amendment_lines(item: Item, amendments: ItemsByQuestion, council: Rules) -> T
     }
 
     if item.decision is some(own) and amendment.decision is some(last) and last.at > own.at {
-      verdict = report.verdict_of(last.roll_call, amendment.question, council)
+      verdict = wording.verdict_of(last.roll_call, amendment.question, council)
       text.add("    Question {number} was taken again later: {verdict}\n")
     }
   }
@@ -289,7 +290,7 @@ fn corrections_by_question(register: Register?, council: Rules) -> LinesByQuesti
   kept = register else return lines
   for at, entry in kept.entries {
     edit own = lines.get_or_insert(entry.correction.question, "")
-    own.add(report.correction_lines(at + 1, entry, council))
+    own.add(wording.correction_lines(at + 1, entry, council))
   }
 
   lines
@@ -297,11 +298,11 @@ fn corrections_by_question(register: Register?, council: Rules) -> LinesByQuesti
 
 fn as_corrected(item: Item, kept: Register, council: Rules) -> Text {
   roll_call = kept.corrected.get(item.question.number) else return ""
-  counted = report.tally_of(roll_call, item.question, council)
+  counted = tally.for_question(roll_call, item.question, council)
   comparison = if item.changed_outcome(kept, council) is none { "the same" } else { "DIFFERENT" }
-  "  As corrected, the result would be {comparison}: {report.outcome_words(counted.outcome)}\n"
+  "  As corrected, the result would be {comparison}: {wording.outcome_words(counted.outcome)}\n"
     + groups(roll_call, council, "    ")
-    + report.quorum_and_majority(counted, "    ")
+    + wording.quorum_and_majority(counted, "    ")
 }
 
 fn corrected_amendments(direct: [Item], kept: Register, council: Rules) -> Text {
@@ -309,7 +310,7 @@ fn corrected_amendments(direct: [Item], kept: Register, council: Rules) -> Text 
   for amendment in direct {
     outcome = amendment.changed_outcome(kept, council) else continue
     text.add("  As corrected, the result of amendment {amendment.question.number} ")
-    text.add("would be DIFFERENT: {report.outcome_words(outcome)}\n")
+    text.add("would be DIFFERENT: {wording.outcome_words(outcome)}\n")
   }
 
   text
@@ -317,8 +318,9 @@ fn corrected_amendments(direct: [Item], kept: Register, council: Rules) -> Text 
 
 // Returns the outcome as corrected, if it isn't the one that was recorded.
 fn Item.changed_outcome(self, kept: Register, council: Rules) -> Outcome? {
-  corrected = report.tally_of(try kept.corrected.get(@question.number), @question, council).outcome
-  recorded = report.tally_of((try @decision).roll_call, @question, council).outcome
+  corrected =
+    tally.for_question(try kept.corrected.get(@question.number), @question, council).outcome
+  recorded = tally.for_question((try @decision).roll_call, @question, council).outcome
   if corrected == recorded { none } else { corrected }
 }
 
@@ -378,7 +380,7 @@ fn group(label: Str, members: [MemberIndex], council: Rules) -> Text {
 spec fn had_carried(amendment: Question, amended: Question, held: Meeting, council: Rules) -> Bool {
   deciding = meeting.deciding_vote(held.votes, amended.number)
   votes = held.votes.filter(vote => if deciding is some(last) { vote.at() < last.at } else { true })
-  report.result_of(amendment, Meeting { ..held, votes }, council) == "CARRIED"
+  results.result_of(amendment, Meeting { ..held, votes }, council) == "CARRIED"
 }
 
 // No amendment that stood as carried is left out, and no other is listed.

@@ -1,7 +1,7 @@
 // The council's members, and its rules for attendance and majorities, as the clerk writes them.
 import json { Json }
 import unicode
-import ./console { Card }
+import ./console { Card, Question }
 import ./threshold { Threshold }
 
 // Text that can be printed as it is.
@@ -47,6 +47,10 @@ pub data Rules {
 }
 
 Rules is Json
+
+pub fn Rules.majority_for(self, question: Question) -> Majority {
+  @majorities.get(question.kind) else panic("a meeting only has the kinds in its rules")
+}
 
 pub data InvalidRules { reason: Text }
 

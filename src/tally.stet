@@ -1,6 +1,6 @@
 // Counts a roll call, and decides it by the council's rules.
-import ./console { Button }
-import ./rules { Base, Majority, Quorum }
+import ./console { Button, Question }
+import ./rules { Base, Majority, Quorum, Rules }
 
 // Where one member stood on one vote.
 pub table Position | words: Str           | button: Button? | is_present: Bool | is_recused: Bool {
@@ -22,6 +22,11 @@ pub type Outcome = carried | lost | no_quorum
 pub data Count { reached: Size, of: Size, needed: Int }
 
 pub data Tally { quorum: Count, majority: Count, outcome: Outcome }
+
+// Decides a roll call by the council's quorum, and its majority for this kind of question.
+pub fn for_question(roll_call: [Position], question: Question, council: Rules) -> Tally {
+  decide(roll_call, council.quorum, council.majority_for(question))
+}
 
 pub fn decide(roll_call: [Position], quorum: Quorum, majority: Majority) -> Tally {
   spec ayes = roll_call.count(position => position is :yes)
