@@ -142,6 +142,12 @@ fn load_corrections(
   }
 }
 
+// Returns none if no file was named.
+fn read_corrections(named: cli.File?, source: MeetingFile, council: Rules) -> Register? {
+  file = try named
+  load_corrections(file, read_input(file), source, council)
+}
+
 fn print(fill: fn(fn([u8]) fails io.Error) fails io.Error) {
   io.with_stdout(fill) catch e {
     fail Failure { exit: :unwritable, message: "the output is incomplete: {e.unquoted()}" }
@@ -154,46 +160,48 @@ fn list_records(file: cli.File) {
   if recording.damage is some(damage) { fail refusal(file, "{damage}") }
 }
 
-type Form = report | minutes | excerpt(QuestionNumber)
-
-fn print_report(file: cli.File, options: ReportOptions, form: Form) {
+fn print_report(file: cli.File, options: ReportOptions) {
   claim before report.write(_, damage, _, _, _) { options.salvage or damage is none }
+
+  council = read_rules(options.rules)
+  source = read_meeting(file, council, options.salvage)
+  register = read_corrections(options.corrections, source, council)
+  print(add => report.write(source.held, source.damage, register, council, add))
+  fail_if_incomplete(file, source)
+}
+
+fn print_minutes(file: cli.File, options: MinutesOptions) {
   claim before minutes.write(_, _, damage, _, _, _) { options.salvage or damage is none }
   claim before minutes.excerpt(_, _, damage, _, _) { options.salvage or damage is none }
 
   council = read_rules(options.rules)
   source = read_meeting(file, council, options.salvage)
-  register: Register? = if options.corrections is some(named) {
-    load_corrections(named, read_input(named), source, council)
-  } else {
-    none
-  }
-
-  match form {
-    :report => print(add => report.write(source.held, source.damage, register, council, add))
-    :minutes => print(
-      add => minutes.write(source.records, source.held, source.damage, register, council, add)
-    )
-    :excerpt(number) => {
-      text = minutes.excerpt(number, source.held, source.damage, register, council) else {
-        // The question may have been moved after the damage.
-        if source.damage is some(damage) { warn_of_damage(file, damage) }
-        fail refusal(file, "the records have no question {number}")
-      }
-
-      print(add => add(text))
+  register = read_corrections(options.corrections, source, council)
+  if options.question is some(number) {
+    text = minutes.excerpt(
+      QuestionNumber(number),
+      source.held,
+      source.damage,
+      register,
+      council,
+    ) else {
+      // The question may have been moved after the damage.
+      if source.damage is some(damage) { warn_of_damage(file, damage) }
+      fail refusal(file, "the records have no question {number}")
     }
+
+    print(add => add(text))
+  } else {
+    print(add => minutes.write(source.records, source.held, source.damage, register, council, add))
   }
 
-  if source.damage is some(found) {
-    fail Failure { exit: :incomplete, message: "{file}: the report stops at {found}" }
-  }
+  fail_if_incomplete(file, source)
 }
 
-fn print_minutes(file: cli.File, options: MinutesOptions) {
-  MinutesOptions { rules, corrections, question, salvage } = options
-  form: Form = if question is some(number) { :excerpt(QuestionNumber(number)) } else { :minutes }
-  print_report(file, ReportOptions { rules, corrections, salvage }, form)
+fn fail_if_incomplete(file: cli.File, source: MeetingFile) {
+  if source.damage is some(damage) {
+    fail Failure { exit: :incomplete, message: "{file}: the report stops at {damage}" }
+  }
 }
 
 fn warn_of_damage(file: cli.File, damage: console.Damage) {
@@ -254,7 +262,7 @@ fn run(command: Command) {
   }
 
   match command {
-    :report(file, options) => print_report(file, options, :report)
+    :report(file, options) => print_report(file, options)
     :minutes(file, options) => print_minutes(file, options)
     :correct(file, options) => add_correction(file, options)
     :records(file) => list_records(file)
