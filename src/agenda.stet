@@ -53,24 +53,24 @@ pub fn Agenda.recused_from(self, number: QuestionNumber) -> Set<MemberIndex> {
   claim every member: MemberIndex {
     result.has(member)
       == (@declared_on(number).has(member)
-        or any amended in history.amended_by(@questions, number) {
+        or any amended in history.what_it_amends(@questions, number) {
           @declared_on(amended).has(member)
         })
   }
 
   var recused = @declared_on(number)
-  for amended in @amended_by(number) { recused.add_all(@declared_on(amended)) }
+  for amended in @what_it_amends(number) { recused.add_all(@declared_on(amended)) }
   recused
 }
 
 // A question is moved before its amendments, so one pass backward finds the whole chain.
-fn Agenda.amended_by(self, number: QuestionNumber) -> List<QuestionNumber> {
-  claim result == history.amended_by(@questions, number)
+fn Agenda.what_it_amends(self, number: QuestionNumber) -> List<QuestionNumber> {
+  claim result == history.what_it_amends(@questions, number)
 
   var chain = List<QuestionNumber>(), reached = number
   for at, question in reverse @questions {
-    invariant chain + history.amended_by(@questions[..at], reached)
-      == history.amended_by(@questions, number)
+    invariant chain + history.what_it_amends(@questions[..at], reached)
+      == history.what_it_amends(@questions, number)
 
     if question.number != reached { continue }
     reached = question.amends else return chain

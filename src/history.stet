@@ -98,11 +98,11 @@ pub spec fn questions(records: [Record]) -> [Question] {
 }
 
 // The question that this one amends, then the one which that amends, and so on.
-pub spec fn amended_by(moved: [Question], number: QuestionNumber) -> [QuestionNumber] {
+pub spec fn what_it_amends(moved: [Question], number: QuestionNumber) -> [QuestionNumber] {
   last = moved.last() else return []
   earlier = moved[..moved.size - 1]
-  if last.number != number { return amended_by(earlier, number) }
-  if last.amends is some(amended) { [amended] + amended_by(earlier, amended) } else { [] }
+  if last.number != number { return what_it_amends(earlier, number) }
+  if last.amends is some(amended) { [amended] + what_it_amends(earlier, amended) } else { [] }
 }
 
 pub spec fn has_declared(
@@ -125,7 +125,7 @@ pub spec fn is_recused(
   number: QuestionNumber,
 ) -> Bool {
   has_declared(records, members, member, number)
-    or any amended in amended_by(questions(records), number) {
+    or any amended in what_it_amends(questions(records), number) {
       has_declared(records, members, member, amended)
     }
 }
