@@ -518,20 +518,17 @@ pub fn Model.minutes(self) -> Text {
     + group("Did not attend", marks, "didn't")
   if not @unapplied.is_empty() { text.add("\n{@unapplied}") }
 
-  var decided = List<Poll>()
-  for at, poll in @polls {
+  decided = deciders(@polls)
+  for at, poll in decided {
     own = @polls.filter(other => other.question == poll.question)
-    place = @polls[..at].count(other => other.question == poll.question)
-    if decider(own) != place { continue }
-
-    if decided.last() is some(previous) { text.add(poll.changes_since(previous)) }
+    place = own.find(poll) else panic("it was held")
+    if at > 0 { text.add(poll.changes_since(decided[at - 1])) }
     text.add(@heading(poll.question) + @amendments(poll.question))
     text.add("  Result: {@outcome(poll.question, poll.stances)} ")
     text.add("(vote {place + 1} of {own.size}, {poll.ending})\n")
     lines = @grouped(poll.question, poll.stances) + @late_conflicts(poll) + poll.leavers()
     text.add(lines.replace("    ", "  ") + poll.not_counted() + @corrections_to(poll))
     text.add(@corrected_amendments(poll.question))
-    decided.push(poll)
   }
 
   for question in 0..4 {

@@ -3,13 +3,16 @@
 import ./console { Button }
 import ./corrections { Correction }
 import ./fixtures { console_file }
+import ./meeting { Meeting }
 import ./minutes
 import ./model { Index, Model, Request, Round, Setup }
+import ./report
+import ./rules { Rules }
 
 // When a vote closes on several recused members' presses, their notes may come in any order. So
 // this sorts those that end with the same record number.
-fn comparable(report: Str) -> Text {
-  lines = report.split('\n').list()
+fn comparable(text: Str) -> Text {
+  lines = text.split('\n').list()
   runs = lines.chunks_by(line => line.cut_text("who is recused").1 else "")
   runs
     .flat_map(run => if run[0].contains("who is recused") { run.sorted() } else { copy run })
@@ -49,7 +52,7 @@ fn expect_agreement(take plain: Model, requests: [Request]) {
   }
 
   register = corrections.load(file, "abc", held, council.members)
-  write(held, none, register, council, piece => output.add(piece.utf8_lossy()))
+  report.write(held, none, register, council, piece => output.add(piece.utf8_lossy()))
   expect comparable(output) == comparable(plain.report())
 
   output.clear()
@@ -64,17 +67,25 @@ fn expect_agreement(take plain: Model, requests: [Request]) {
   var uncorrected = ""
   empty = corrections.load([], "abc", held, council.members)
   minutes.write(records, held, none, empty, council, piece => uncorrected.add(piece.utf8_lossy()))
-  expect output.lines().filter(line => not is_from_a_correction(line)) == uncorrected.lines()
+  expect without_corrections(output) == uncorrected.lines()
 }
 
-// The only other lines that are indented twice say what was done to an amendment.
-fn is_from_a_correction(line: Str) -> Bool {
-  line.starts_with("  Correction ")
-    or line.starts_with("  As corrected, ")
-    or (line.starts_with("    ") and not line.contains(" was "))
+// Leaves out each correction and each result as corrected, with the lines that are indented under
+// it.
+fn without_corrections(text: Str) -> List<Str> {
+  var kept = List<Str>(), is_in_correction = false
+  for line in text.lines() {
+    if not line.starts_with("    ") {
+      is_in_correction = line.starts_with("  Correction ") or line.starts_with("  As corrected, ")
+    }
+
+    if not is_in_correction { kept.push(line) }
+  }
+
+  kept
 }
 
-test "the whole report matches a plain model" (
+test "the report, the minutes and each question's minute match a plain model" (
   setup: Setup,
   rounds: List<Round>,
   is_cut_off: Bool,
