@@ -7,34 +7,31 @@ import ./remarks { Remark }
 import ./rules { Member, MemberIndex, Rules }
 import ./tally { Position, RollCall }
 
-// Each time that voting was opened on a question, by how it ended.
-pub type Vote = closed(ClosedVote) | abandoned(UnclosedVote) | left_open(UnclosedVote)
+// One opening of voting. The question and `is_empty` are all that's needed to search for the
+// deciding vote, and that search is quicker with them outside the variant.
+pub data Vote {
+  question: QuestionNumber,
+  is_empty: Bool,  // no button was pressed while it was open, not even one that isn't counted
+  ending: Ending,
+}
+
+pub type Ending = closed(ClosedVote) | abandoned(UnclosedVote) | left_open(UnclosedVote)
 
 pub data ClosedVote {
-  question: QuestionNumber,
   at: Size,  // the index of the record that closed it
   time: Moment,
   roll_call: RollCall,
   departed: List<MemberIndex>,  // counted, but in no seat at the close, in the rules' order
-  unidentified: List<Seat>,  // seats that pressed with no identified member, in rising order
-  is_empty: Bool,  // no button was pressed while it was open, not even one that isn't counted
+  unidentified: List<Seat>,     // seats that pressed with no identified member, in rising order
 }
 
 pub data UnclosedVote {
-  question: QuestionNumber,
   at: Size,  // the index of the record that abandoned it, or else of the last record
   time: Moment,
 }
 
-pub fn Vote.question(self) -> QuestionNumber {
-  match self {
-    :closed(vote) => vote.question
-    :abandoned(vote) | :left_open(vote) => vote.question
-  }
-}
-
 pub fn Vote.at(self) -> Size {
-  match self {
+  match @ending {
     :closed(vote) => vote.at
     :abandoned(vote) | :left_open(vote) => vote.at
   }
@@ -68,13 +65,13 @@ pub BadRecord is Shown {
 
 // Says that a vote's roll call, if it has one, is what the records show when voting closed.
 spec fn Vote.is_faithful(self, records: [Record], members: [Member]) -> Bool {
-  :closed(vote) = self else return true
+  :closed(vote) = @ending else return true
   vote.at < records.size
-    and records[vote.at].event == :closed(vote.question)
-    and is_roll_call(vote.roll_call, vote.question, records[..vote.at], members)
+    and records[vote.at].event == :closed(@question)
+    and is_roll_call(vote.roll_call, @question, records[..vote.at], members)
     and are_departed(vote.departed, vote.roll_call, records[..vote.at], members)
     and are_unidentified(vote.unidentified, records[..vote.at], members)
-    and vote.is_empty == not history.has_press(records[..vote.at])
+    and @is_empty == not history.has_press(records[..vote.at])
 }
 
 spec fn is_roll_call(
@@ -114,7 +111,7 @@ spec fn are_unidentified(seats: [Seat], before: [Record], members: [Member]) -> 
 spec fn are_complete(votes: [Vote], records: [Record]) -> Bool {
   (every at, record in records {
     if record.event is :closed(_) {
-      any vote in votes { vote.at() == at and vote is :closed(_) }
+      any vote in votes { vote.at() == at and vote.ending is :closed(_) }
     }
   })
     and every later in 0..votes.size {
@@ -182,20 +179,13 @@ pub fn reconstruct(records: [Record], council: Rules) -> Meeting {
         prove are_departed(departed, roll_call, records[..at], council.members)
         seats = unidentified.keys().sorted()
         prove are_unidentified(seats, records[..at], council.members)
-        votes.push(:closed(ClosedVote {
-          question,
-          at,
-          time: record.time,
-          roll_call,
-          departed,
-          unidentified: seats,
-          is_empty,
-        }))
-
+        closed = ClosedVote { at, time: record.time, roll_call, departed, unidentified: seats }
+        votes.push(Vote { question, is_empty, ending: :closed(closed) })
         open = none
       }
       :abandoned(question) => {
-        votes.push(:abandoned(UnclosedVote { question, at, time: record.time }))
+        unclosed = UnclosedVote { at, time: record.time }
+        votes.push(Vote { question, is_empty, ending: :abandoned(unclosed) })
         open = none
       }
       else => {}
@@ -207,7 +197,8 @@ pub fn reconstruct(records: [Record], council: Rules) -> Meeting {
 
   if open is some(question) {
     at = records.size - 1
-    votes.push(:left_open(UnclosedVote { question, at, time: records[at].time }))
+    unclosed = UnclosedVote { at, time: records[at].time }
+    votes.push(Vote { question, is_empty, ending: :left_open(unclosed) })
   }
 
   for edit note in notes { note.remark.settle(business) }
@@ -242,13 +233,13 @@ fn problem_with(event: Event, business: Agenda, open: QuestionNumber?, council: 
 }
 
 fn Vote.closed_on(self, question: QuestionNumber) -> read ClosedVote? {
-  if self is :closed(vote) and vote.question == question { vote } else { none }
+  if @question == question and @ending is :closed(vote) { vote } else { none }
 }
 
 // Returns the vote that decides a question. Of those on it that closed, that's the last one that
 // isn't empty, or the last of all if they're all empty.
 pub fn deciding_vote(votes: [Vote], question: QuestionNumber) -> read ClosedVote? {
-  at = votes.find_last_where(each => each.closed_on(question) is some(vote) and not vote.is_empty)
+  at = votes.find_last_where(each => each.closed_on(question) is not none and not each.is_empty)
     else votes.find_last_where(each => each.closed_on(question) is not none)
   votes[try at].closed_on(question)
 }

@@ -40,7 +40,8 @@ test "a vote that doesn't close decides nothing" {
   expect decided([open(1), press(1, :yes)]) is none
   expect decided(first_vote + [open(1), press(1, :no), each(abandon(1), :adjourned)])
     is some([:yes, :no])
-  expect meeting_of([open(1), abandon(1), open(1)]).votes is [:abandoned(_), :left_open(_)]
+  expect meeting_of([open(1), abandon(1), open(1)]).votes.map(vote => vote.ending)
+    is [:abandoned(_), :left_open(_)]
 }
 
 test "a conflict that's declared during a vote cancels the member's press" {

@@ -7,7 +7,7 @@ pub data Item { question: Question, votes: List<Vote>, decision: ClosedVote? }
 
 // Says that an item has its question's votes, and the one that decides it, if any does.
 pub spec fn Item.is_faithful(self, votes: [Vote]) -> Bool {
-  @votes == votes.filter(vote => vote.question() == @question.number)
+  @votes == votes.filter(vote => vote.question == @question.number)
     and @decision == meeting.deciding_vote(votes, @question.number)
 }
 
@@ -24,7 +24,7 @@ pub fn items(held: Meeting) -> List<Item> {
     }
   }
 
-  votes_by_question = held.votes.group_by(vote => vote.question())
+  votes_by_question = held.votes.group_by(vote => vote.question)
   var found = held.agenda.questions.map(
     question => item_for(question, votes_by_question.get(question.number) else [])
   )
@@ -36,9 +36,9 @@ pub fn items(held: Meeting) -> List<Item> {
 fn item_for(question: Question, votes: [Vote]) -> Item {
   claim result.question == question
   claim every all: List<Vote> {
-    if votes == all.filter(vote => vote.question() == question.number) { result.is_faithful(all) }
+    if votes == all.filter(vote => vote.question == question.number) { result.is_faithful(all) }
   } by {
-    prove if votes == all.filter(vote => vote.question() == question.number) {
+    prove if votes == all.filter(vote => vote.question == question.number) {
       meeting.deciding_vote(votes, question.number) == meeting.deciding_vote(all, question.number)
     }
   }

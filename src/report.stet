@@ -32,7 +32,7 @@ pub fn write<E>(
   emit(wording.heading(held, council), add)
   if damage is some(found) { emit(wording.damage_warning(found), add) }
 
-  votes_by_question = held.votes.group_by(vote => vote.question())
+  votes_by_question = held.votes.group_by(vote => vote.question)
   for question in held.agenda.questions {
     votes = votes_by_question.get(question.number) else []
     emit(question_section(question, votes, held, council), add)
@@ -51,7 +51,7 @@ spec fn gives_result(section: Str, question: Question, held: Meeting, council: R
 
 // Shows every vote on a question, and then the result that stands.
 fn question_section(question: Question, votes: [Vote], held: Meeting, council: Rules) -> Text {
-  proved require votes == held.votes.filter(vote => vote.question() == question.number)
+  proved require votes == held.votes.filter(vote => vote.question == question.number)
   claim gives_result(result, question, held, council)
 
   var text = wording.question_heading(question, council)
@@ -61,7 +61,7 @@ fn question_section(question: Question, votes: [Vote], held: Meeting, council: R
     invariant text.starts_with("\nQuestion {question.number}: ")
 
     text.add("\n  Vote {index + 1}, ")
-    match each {
+    match each.ending {
       :abandoned(vote) => text.add("abandoned at {clock_time(vote.time)}\n")
       :left_open(vote) => text.add("still open when the records end at {clock_time(vote.time)}\n")
       :closed(vote) => {

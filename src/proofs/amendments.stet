@@ -76,15 +76,15 @@ proof fn judged_by_earlier_votes(amendment: Item, item: Item, held: Meeting, cou
   spec own = amendment.votes.filter(vote => if close is some(at) { vote.at() < at } else { true })
   filter_twice(
     held.votes,
-    vote => vote.question() == number,
+    vote => vote.question == number,
     vote => if close is some(at) { vote.at() < at } else { true },
   )
   filter_twice(
     held.votes,
     vote => if close is some(at) { vote.at() < at } else { true },
-    vote => vote.question() == number,
+    vote => vote.question == number,
   )
-  prove own == all.filter(vote => vote.question() == number)
+  prove own == all.filter(vote => vote.question == number)
   prove meeting.deciding_vote(own, number) == meeting.deciding_vote(all, number)
 }
 
