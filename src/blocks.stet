@@ -2,7 +2,7 @@
 import printf
 import ./amendments { Amendments }
 import ./console { Question, QuestionNumber, Seat }
-import ./corrections { Register }
+import ./corrections { Entry, Register }
 import ./meeting { Meeting }
 import ./proceedings { Item }
 import ./results
@@ -17,18 +17,32 @@ pub type Sources {
   register: read Register?,
   council: read Rules,
   amendments: Amendments,
-  entries_on: Map<QuestionNumber, List<Size>>,  // indexes into the register's entries
+  entries_on: EntriesByQuestion,
 }
 
+// A correction, with the number that it has in the report
+data NumberedEntry { number: Int, entry: read Entry }
+
+type EntriesByQuestion = Map<QuestionNumber, List<NumberedEntry>>
+
 pub fn Sources.new(ordered: [Item], held: Meeting, register: Register?, council: Rules) -> Sources {
-  var entries_on = Map<QuestionNumber, List<Size>>()
-  if register is some(kept) {
-    for at, entry in kept.entries {
-      entries_on.get_or_insert(entry.correction.question, []).push(at)
-    }
+  Sources {
+    held,
+    register,
+    council,
+    amendments: Amendments(ordered),
+    entries_on: entries_by_question(register),
+  }
+}
+
+fn entries_by_question(register: Register?) -> EntriesByQuestion {
+  var found = EntriesByQuestion()
+  kept = register else return found
+  for at, entry in kept.entries {
+    found.get_or_insert(entry.correction.question, []).push(NumberedEntry { number: at + 1, entry })
   }
 
-  Sources { held, register, council, amendments: Amendments(ordered), entries_on }
+  found
 }
 
 // Says that a block is headed by a question's number, and has that question's result.
@@ -55,8 +69,8 @@ pub fn question_block(item: Item, sources: Sources) -> Text {
     as_recorded(item, amendment_lines(item, sources.amendments, council), sources.held, council)
   kept = sources.register else return text
 
-  for at in sources.entries_on.get(number) else [] {
-    text.add(wording.correction_lines(at + 1, kept.entries[at], council))
+  for own in sources.entries_on.get(number) else [] {
+    text.add(wording.correction_lines(own.number, own.entry, council))
   }
 
   text.add(as_corrected(item, kept, council))

@@ -30,7 +30,11 @@ pub data UnclosedVote {
   time: Moment,
 }
 
+// Returns the index of the record that ended the vote, or else of the last record.
 pub fn Vote.at(self) -> Size {
+  // Claims call this too, so a slip here mustn't be able to change what they say of a closed vote.
+  claim if @ending is :closed(vote) { result == vote.at }
+
   match @ending {
     :closed(vote) => vote.at
     :abandoned(vote) | :left_open(vote) => vote.at

@@ -28,7 +28,9 @@ pub fn write<E>(
   // Those blocks are the ones that `excerpt` gives.
   claim if succeeds {
     every item in proceedings.items(held) {
-      any emit(block, _) returned _ { block == block_for(item, held, register, council) }
+      any emit(block, _) returned _ {
+        block == question_block(item, Sources(proceedings.items(held), held, register, council))
+      }
     }
   }
 
@@ -50,6 +52,10 @@ pub fn write<E>(
   ordered = proceedings.items(held)
   sources = Sources(ordered, held, register, council)
   for at, item in ordered {
+    invariant every done in ordered[..at] {
+      any emit(block, _) returned _ { gives_result(block, done.question, held, council) }
+    }
+
     if at > 0 and ordered[at - 1].decision is some(previous) and item.decision is some(next) {
       emit(comings_and_goings(attendance.lasting(movements, previous.at, next.at), council), add)
     }
@@ -76,7 +82,7 @@ pub fn excerpt(
       item.question.number == number
         and "\n" + text
           == (if damage is some(found) { wording.damage_warning(found) } else { "" })
-            + block_for(item, held, register, council)
+            + question_block(item, Sources(proceedings.items(held), held, register, council))
             + (if register is none { wording.no_corrections_file } else { "" })
     }
   }
@@ -95,12 +101,6 @@ pub fn excerpt(
   text.add(question_block(item, sources))
   if register is none { text.add(wording.no_corrections_file) }
   text.trim_prefix("\n")
-}
-
-spec fn block_for(item: Item, held: Meeting, register: Register?, council: Rules) -> Text {
-  require item.is_faithful(held.votes)
-
-  question_block(item, Sources(proceedings.items(held), held, register, council))
 }
 
 fn attendance_block(movements: [Movement], council: Rules) -> Text {

@@ -59,6 +59,10 @@ proof fn grouped_by_what_they_amend(ordered: [Item], number: QuestionNumber) {
     ordered.filter(each => each.question.amends == number),
   )
   prove identical(
+    Amendments(ordered).by_what_they_amend.get(number) else [],
+    all.filter(each => each.question.amends == number),
+  )
+  prove identical(
     Amendments(ordered).to(number),
     all.filter(each => each.question.amends == number),
   )
