@@ -29,12 +29,6 @@ pub proof fn the_amendments_that_stood_are_listed(item: Item, held: Meeting, cou
     each => each.question.amends == number,
     each => stood_as_carried(each, item.decision?.at, council),
   )
-  filter_same(
-    ordered,
-    each => each.question.amends == number and stood_as_carried(each, item.decision?.at, council),
-    each => each.question.amends == number
-      and results.had_carried(each.question, item.question, held, council),
-  )
 }
 
 proof fn grouped_by_what_they_amend(ordered: [Item], number: QuestionNumber) {
