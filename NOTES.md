@@ -45,8 +45,6 @@ There are none.
 
 ### Seats, conflicts and votes
 - The order of the records says what came first. Their times are only printed.
-- A member is in one seat at a time. Once they insert a card elsewhere, a card left in their old seat
-  identifies nobody until it's inserted again.
 - A card that's inserted in an occupied seat replaces the occupant, even if nobody holds that card.
 - A conflict of interest counts from when it's declared. It doesn't undo a vote that has already closed,
   even if an empty retake follows. It's then printed under the deciding vote, as one that was declared
@@ -57,12 +55,8 @@ There are none.
   nowhere in the records that were read. That includes a question that's only moved after the damage in
   a salvaged file. The full minutes have those notes as the report does, but with no indent.
 - The chair has no casting vote.
-- Records that contradict each other, such as a vote that closes without opening, are refused. So is
-  a question whose kind isn't in the rules.
 
 ### Corrections
-- A correction doesn't change a result. The console's roll call is printed as it was recorded. The
-  corrections follow it, with the count and the result that they would give.
 - A correction that would change nothing is refused, unless it repeats that member's latest one on
   the question, with the same clerk and reason. Then it succeeds, and adds nothing. Both have to match
   exactly, but for how wide the spaces inside the clerk's name are.
@@ -70,13 +64,6 @@ There are none.
 - A correction that's already saved is read and printed even if it changes nothing, or its clerk or
   reason is invisible.
 - A correction may lift a recusal, since a conflict can be entered for the wrong card.
-- A recusal that's entered as a correction covers only its own question, so each amendment needs a
-  correction too.
-- A report doesn't notice that the rules have changed since a correction. If a member's card is
-  replaced in the rules, an old correction from "yes" is printed as from "absent".
-- A report doesn't notice that whole lines have been deleted from a file of corrections.
-- A correction to a salvaged file doesn't carry over if the whole file turns up, since another vote
-  may then decide the question.
 - A file of corrections may have a byte order mark, CR LF line endings or no final line ending. A
   line that's empty, or holds only spaces and tabs, is passed over, and corrections are numbered without
   it. A file with any other broken line is refused whole, even with `--salvage`.
